@@ -1,0 +1,39 @@
+// Points and circles on a flat map. Every test here is done in whole numbers, so none of them
+// rounds.
+
+// These limits let a sum of two products of differences fit in an i128.
+pub type Number = Decimal(9)
+pub type Coordinate = Number where -1_000_000_000 <= it <= 1_000_000_000
+pub type Radius = Number where 0 <= it <= 1_000_000_000
+
+pub data Point { x: Coordinate, y: Coordinate }
+
+pub Point is Shown {
+  fn text(self) -> Text {
+    "({@x.text().without_trailing_zeros()}, {@y.text().without_trailing_zeros()})"
+  }
+}
+
+// The distance from one coordinate to another, in billionths, and wide enough to multiply.
+fn offset(from: Coordinate, to: Coordinate) -> i128 { i128(to.units) - from.units }
+
+pub data Circle { center: Point, radius: Radius }
+
+pub spec fn squared_distance(a: Point, b: Point) -> Int {
+  (a.x.units - b.x.units) * (a.x.units - b.x.units)
+    + (a.y.units - b.y.units) * (a.y.units - b.y.units)
+}
+
+pub spec fn is_in_circle(point: Point, circle: Circle) -> Bool {
+  squared_distance(point, circle.center) <= circle.radius.units * circle.radius.units
+}
+
+pub fn Circle.contains(self, point: Point) -> Bool {
+  claim result == is_in_circle(point, self)
+  claim never panics
+
+  dx = offset(@center.x, point.x)
+  dy = offset(@center.y, point.y)
+  radius = i128(@radius.units)
+  dx * dx + dy * dy <= radius * radius
+}
