@@ -2,11 +2,11 @@ fn at(x: Coordinate, y: Coordinate) -> Point { Point { x, y } }
 
 test "a circle includes its boundary, and not a billionth more" {
   // In floating point, the first of these is outside.
-  circle = Circle { center: at(500_000.1, 4_100_000.2), radius: 0.5 }
-  expect circle.contains(at(500_000.4, 4_100_000.6))
-  expect not circle.contains(at(500_000.4, 4_100_000.600000001))
-  expect circle.contains(at(499_999.6, 4_100_000.2))
-  expect not circle.contains(at(499_999.599999999, 4_100_000.2))
+  circle = Circle { center: at(500_000.1, 4_100_000.3), radius: 0.5 }
+  expect circle.contains(at(500_000.4, 4_100_000.7))
+  expect not circle.contains(at(500_000.4, 4_100_000.700000001))
+  expect circle.contains(at(499_999.6, 4_100_000.3))
+  expect not circle.contains(at(499_999.599999999, 4_100_000.3))
 }
 
 test "a circle is exact at the limits of the map" {
