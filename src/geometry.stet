@@ -15,7 +15,7 @@ pub Point is Shown {
 }
 
 // The distance from one coordinate to another, in billionths, and wide enough to multiply.
-fn offset(from: Coordinate, to: Coordinate) -> i128 { i128(to.units) - from.units }
+pub fn offset(from: Coordinate, to: Coordinate) -> i128 { i128(to.units) - from.units }
 
 pub data Circle { center: Point, radius: Radius }
 

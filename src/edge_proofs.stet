@@ -1,0 +1,126 @@
+// Checks the tests in edges.stet, which use cross products, against what an edge really is: all
+// the points from one end to the other, including those between the steps of our coordinates.
+part of edges
+
+// The fraction `part / whole` of the way along an edge.
+pub spec data Fraction { part: Int, whole: Int }
+
+pub spec fn is_proper(t: Fraction) -> Bool { 0 <= t.part <= t.whole and t.whole > 0 }
+
+// The coordinate that's that far along, multiplied by `whole`.
+pub spec fn along(from: Coordinate, to: Coordinate, t: Fraction) -> Int {
+  from.units * t.whole + (to.units - from.units) * t.part
+}
+
+pub proof fn every_point_along_is_on_edge(edge: Edge, t: Fraction, point: Point) {
+  require is_proper(t)
+  require point.x.units * t.whole == along(edge.from.x, edge.to.x, t)
+  require point.y.units * t.whole == along(edge.from.y, edge.to.y, t)
+  claim is_on_edge(point, edge)
+}
+
+// A point of `a` is also a point of `b`. Any two fractions can be given the same `whole`.
+pub spec fn is_shared(a: Edge, s: Fraction, b: Edge, t: Fraction) -> Bool {
+  is_proper(s)
+    and is_proper(t)
+    and s.whole == t.whole
+    and along(a.from.x, a.to.x, s) == along(b.from.x, b.to.x, t)
+    and along(a.from.y, a.to.y, s) == along(b.from.y, b.to.y, t)
+}
+
+pub proof fn no_shared_point_is_missed(a: Edge, s: Fraction, b: Edge, t: Fraction) {
+  require is_shared(a, s, b, t)
+  claim edges_meet(a, b)
+
+  if s.part == 0 {
+    every_point_along_is_on_edge(b, t, a.from)
+  } else if s.part == s.whole {
+    every_point_along_is_on_edge(b, t, a.to)
+  } else if t.part == 0 {
+    every_point_along_is_on_edge(a, s, b.from)
+  } else if t.part == t.whole {
+    every_point_along_is_on_edge(a, s, b.to)
+  } else {
+    straddles_or_is_in_line(a, s, b, t)
+    straddles_or_is_in_line(b, t, a, s)
+    prove turn(b, a.to) - turn(b, a.from) == turn(a, b.from) - turn(a, b.to)
+    if is_in_line(a, b) { edges_in_line_meet(a, s, b, t) }
+  }
+}
+
+spec fn is_in_line(edge: Edge, line: Edge) -> Bool {
+  turn(line, edge.from) == 0 and turn(line, edge.to) == 0
+}
+
+proof fn straddles_or_is_in_line(a: Edge, s: Fraction, b: Edge, t: Fraction) {
+  require is_shared(a, s, b, t), 0 < s.part < s.whole
+  claim straddles(a, b) or is_in_line(a, b)
+
+  prove (s.whole - s.part) * turn(b, a.from) + s.part * turn(b, a.to) == 0
+}
+
+proof fn edges_in_line_meet(a: Edge, s: Fraction, b: Edge, t: Fraction) {
+  require is_shared(a, s, b, t), is_in_line(a, b), is_in_line(b, a)
+  claim edges_meet(a, b)
+
+  ranges_overlap(a.from.x, a.to.x, s, b.from.x, b.to.x, t)
+  ranges_overlap(a.from.y, a.to.y, s, b.from.y, b.to.y, t)
+  x_range_decides(a, b.from)
+  x_range_decides(a, b.to)
+  x_range_decides(b, a.from)
+  x_range_decides(b, a.to)
+}
+
+proof fn ranges_overlap(
+  a: Coordinate,
+  b: Coordinate,
+  s: Fraction,
+  c: Coordinate,
+  d: Coordinate,
+  t: Fraction,
+) {
+  require is_proper(s), is_proper(t), s.whole == t.whole, along(a, b, s) == along(c, d, t)
+  claim min(a, b) <= max(c, d) and min(c, d) <= max(a, b)
+}
+
+proof fn x_range_decides(edge: Edge, point: Point) {
+  require turn(edge, point) == 0
+  claim if edge.from.x != edge.to.x and is_between(point.x, edge.from.x, edge.to.x) {
+    is_on_edge(point, edge)
+  }
+}
+
+// The next two go the other way: whatever `edges_meet` finds is a real point of both edges.
+pub proof fn point_on_edge_is_along_it(edge: Edge, point: Point) {
+  require is_on_edge(point, edge)
+
+  spec t = fraction_at(edge, point)
+  claim is_proper(t)
+  claim point.x.units * t.whole == along(edge.from.x, edge.to.x, t)
+  claim point.y.units * t.whole == along(edge.from.y, edge.to.y, t)
+}
+
+pub proof fn straddling_edges_share_a_point(a: Edge, b: Edge) {
+  require straddles(a, b), straddles(b, a)
+  claim is_shared(a, fraction_at_line(a, b), b, fraction_at_line(b, a))
+
+  prove turn(b, a.to) - turn(b, a.from) == turn(a, b.from) - turn(a, b.to)
+}
+
+spec fn fraction(part: Int, whole: Int) -> Fraction {
+  if whole < 0 { Fraction { part: -part, whole: -whole } } else { Fraction { part, whole } }
+}
+
+spec fn fraction_at(edge: Edge, point: Point) -> Fraction {
+  if edge.from.x != edge.to.x {
+    fraction(point.x.units - edge.from.x.units, edge.to.x.units - edge.from.x.units)
+  } else if edge.from.y != edge.to.y {
+    fraction(point.y.units - edge.from.y.units, edge.to.y.units - edge.from.y.units)
+  } else {
+    fraction(0, 1)
+  }
+}
+
+spec fn fraction_at_line(edge: Edge, line: Edge) -> Fraction {
+  fraction(turn(line, edge.from), turn(line, edge.from) - turn(line, edge.to))
+}
