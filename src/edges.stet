@@ -62,3 +62,21 @@ pub fn Edge.meets(self, other: Edge) -> Bool {
     or other.contains(@from)
     or other.contains(@to)
 }
+
+// Whether an edge crosses the ray that goes right from a point. The edge's upper end doesn't count,
+// so a ray through a corner crosses once if the outline passes through it, and otherwise twice or
+// not at all.
+pub spec fn crosses_ray(edge: Edge, point: Point) -> Bool {
+  (edge.from.y <= point.y < edge.to.y and turn(edge, point) > 0)
+    or (edge.to.y <= point.y < edge.from.y and turn(edge, point) < 0)
+}
+
+pub fn Edge.passes_right_of(self, point: Point) -> Bool {
+  claim result == crosses_ray(self, point)
+  claim never panics
+
+  starts_above = @from.y > point.y
+  ends_above = @to.y > point.y
+  if starts_above == ends_above { return false }
+  if ends_above { @side(point) > 0 } else { @side(point) < 0 }
+}
