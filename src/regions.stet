@@ -1,0 +1,107 @@
+// Shapes, and what's made from them by union, intersection and subtraction.
+import ./edges { is_on_edge }
+import ./geometry { Circle, Point, is_in_circle, squared_distance }
+import ./polygon { Polygon, is_in_polygon }
+
+pub type Operator = union | intersect | minus
+
+// A region's position in its Atlas.
+pub type RegionId = Size
+
+pub type Region =
+  | circle(Circle)
+  | polygon(Polygon)
+  | combined(left: RegionId, operator: Operator, right: RegionId)
+
+// Each region comes after its parts. So one pass places a point in all of them, with no recursion,
+// and a part that's used many times is only tested once.
+pub type Atlas { pub readonly regions: List<Region> = [] }
+  claim every id, region in @regions { has_parts_before(region, id) }
+
+pub fn has_parts_before(region: Region, id: Int) -> Bool {
+  if region is :combined(left, _, right) { left < id and right < id } else { true }
+}
+
+pub fn Atlas.add(edit self, take region: Region) -> RegionId {
+  require has_parts_before(region, @regions.size)
+  claim result == (old @regions).size and @regions == old @regions + [old region]
+
+  @regions.push(region)
+  @regions.size - 1
+}
+
+// What a region means, as a set of points.
+pub spec fn is_in_region(point: Point, regions: [Region], id: Int) -> Bool {
+  decreases id
+
+  region = regions.get(id) else return false
+  match region {
+    :circle(circle) => is_in_circle(point, circle)
+    :polygon(polygon) => is_in_polygon(point, polygon)
+    :combined(left, operator, right) => {
+      if left >= id or right >= id { return false }  // An Atlas has no such region.
+      match operator {
+        :union => is_in_region(point, regions, left) or is_in_region(point, regions, right)
+        :intersect => is_in_region(point, regions, left) and is_in_region(point, regions, right)
+        :minus => is_in_region(point, regions, left) and not is_in_region(point, regions, right)
+      }
+    }
+  }
+}
+
+table combine(in_left: Bool, operator: Operator, in_right: Bool) -> Bool {
+  true | :union     | _     => true
+  _    | :union     | true  => true
+  true | :intersect | true  => true
+  true | :minus     | false => true
+  _    | _          | _     => false
+}
+
+// Says, for each region, whether the point is in it.
+pub fn Atlas.locate(self, point: Point) -> List<Bool> {
+  claim result.size == @regions.size
+  claim every id, is_inside in result { is_inside == is_in_region(point, @regions, id) }
+
+  var inside = List<Bool>()
+  for region in @regions {
+    inside.push(match region {
+      :circle(circle) => circle.contains(point)
+      :polygon(polygon) => polygon.contains(point)
+      :combined(left, operator, right) => combine(inside[left], operator, inside[right])
+    })
+  }
+
+  inside
+}
+
+pub spec fn is_on_boundary(point: Point, shape: Region) -> Bool {
+  match shape {
+    :circle(circle) =>
+      squared_distance(point, circle.center) == circle.radius.units * circle.radius.units
+    :polygon(polygon) => polygon.edges.any(edge => is_on_edge(point, edge))
+    :combined(_, _, _) => false
+  }
+}
+
+pub proof fn shape_includes_its_boundary(atlas: Atlas, shape: RegionId, point: Point) {
+  require shape < atlas.regions.size, is_on_boundary(point, atlas.regions[shape])
+  claim atlas.locate(point)[shape]
+}
+
+pub proof fn subtracted_boundary_is_outside(atlas: Atlas, zone: RegionId, point: Point) {
+  require zone < atlas.regions.size
+  claim if atlas.regions[zone] is :combined(_, :minus, shape)
+      and is_on_boundary(point, atlas.regions[shape]) {
+    not atlas.locate(point)[zone]
+  }
+}
+
+// In `whole minus (hole minus shape)`, the shape's boundary isn't taken away.
+pub proof fn twice_subtracted_boundary_is_kept(atlas: Atlas, zone: RegionId, point: Point) {
+  require zone < atlas.regions.size
+  claim if atlas.regions[zone] is :combined(whole, :minus, hole)
+      and atlas.regions[hole] is :combined(_, :minus, shape)
+      and is_on_boundary(point, atlas.regions[shape]) {
+    atlas.locate(point)[zone] == atlas.locate(point)[whole]
+  }
+}
