@@ -37,3 +37,10 @@ pub fn Circle.contains(self, point: Point) -> Bool {
   radius = i128(@radius.units)
   dx * dx + dy * dy <= radius * radius
 }
+
+pub const coordinate_rule = "a number from -1000000000 to 1000000000, with at most 9 decimal places"
+pub const radius_rule = "a number from 0 to 1000000000, with at most 9 decimal places"
+
+// These refuse a number that they would have to round.
+pub fn parse_coordinate(text: Str) -> Coordinate? { Coordinate.of(try Number.read(text)) }
+pub fn parse_radius(text: Str) -> Radius? { Radius.of(try Number.read(text)) }

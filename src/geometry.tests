@@ -23,3 +23,16 @@ test "a circle with no radius is just its center" (center: Point, point: Point) 
 }
 
 expect "{at(100, -0.25)}" == "(100, -0.25)"
+
+test "a number is read exactly or refused" {
+  expect parse_coordinate("-999999999.999999999") == -999_999_999.999999999
+  expect parse_coordinate(each("500000", "+500000.0", "5e+05", "500000.000000000000")) == 500_000
+  expect parse_coordinate(each("0.0000000001", "1e-10", "1000000000.000000001", "1e999")) is none
+  expect parse_coordinate(each("", "-", ".", "NaN", "inf", "1,5", "12m")) is none
+  expect parse_radius("0") == 0
+  expect parse_radius(each("-0.000000001", "1000000001")) is none
+}
+
+test "a coordinate reads back as it was printed" (coordinate: Coordinate) {
+  expect parse_coordinate(coordinate.text()) == coordinate
+}
