@@ -15,8 +15,10 @@ pub type Region =
 
 // Each region comes after its parts. So one pass places a point in all of them, with no recursion,
 // and a part that's used many times is only tested once.
-pub type Atlas { pub readonly regions: List<Region> = [] }
+pub type Atlas { pub readonly regions: List<Region> }
   claim every id, region in @regions { has_parts_before(region, id) }
+
+pub fn Atlas.new() -> Atlas { Atlas { regions: [] } }
 
 pub fn has_parts_before(region: Region, id: Int) -> Bool {
   if region is :combined(left, _, right) { left < id and right < id } else { true }

@@ -10,7 +10,7 @@ fn Atlas.picture(self, id: RegionId) -> Text {
 }
 
 test "each operator treats the boundaries of its shapes as inside them" {
-  var atlas = Atlas {}
+  var atlas = Atlas()
   west = atlas.add(disk(3, 2))
   east = atlas.add(:polygon(Polygon([at(4, -1), at(8, 0), at(4, 1)])))
   either = atlas.add(:combined(west, :union, east))
@@ -25,7 +25,7 @@ test "each operator treats the boundaries of its shapes as inside them" {
 }
 
 test "nested subtractions put boundaries in and out by turns" {
-  var atlas = Atlas {}
+  var atlas = Atlas()
   var rings = atlas.add(disk(0, 2))
   for radius in 4..=10 by 2 {
     outer = atlas.add(disk(0, Number(radius)))
@@ -36,7 +36,7 @@ test "nested subtractions put boundaries in and out by turns" {
 }
 
 test "a part that's used over and over is only tested once" {
-  var atlas = Atlas {}
+  var atlas = Atlas()
   var doubled = atlas.add(disk(0, 2))
   for _ in 0..200 { doubled = atlas.add(:combined(doubled, :intersect, doubled)) }
   expect atlas.picture(doubled) == "###........"

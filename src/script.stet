@@ -1,0 +1,158 @@
+// Reads a researcher's script.
+//
+//   statement  = "max_gap" "=" duration | ( "shape" | "zone" ) name "=" expression
+//   expression = term { ( "union" | "intersect" | "minus" ) term }
+//   term       = name | "circle" circle | "polygon" polygon | "(" expression ")"
+import scan { Scanner }
+import time
+import unicode
+import ./regions { Atlas, Operator, RegionId }
+import ./shape_syntax { read_circle, read_polygon, read_value, token_start }
+
+// A region whose visits are reported.
+pub data Zone { name: Text, region: RegionId }
+
+// `max_gap` is the longest silence that doesn't end a visit.
+pub data Script { atlas: Atlas, zones: List<Zone>, max_gap: Duration }
+  where zones.all(zone => zone.region < atlas.regions.size)
+
+type Parser {
+  input: Scanner,
+  atlas: Atlas = Atlas(),
+  names: Map<Text, RegionId> = Map(),
+  zones: List<Zone> = [],
+  max_gap: Duration? = none,
+}
+
+pub fn parse(text: Str) -> Script {
+  // Some editors begin a file with a byte-order mark.
+  var parser = Parser { input: scan.new(text.trim_prefix("\u{feff}"), scan.Comments { line: "#" }) }
+  while parser.input.skip_to_token() is not none { parser.read_statement() }
+
+  if parser.zones.is_empty() {
+    fail parser.input.error("the script needs a zone, such as: zone den = circle((0, 0), 50)")
+  }
+
+  max_gap = parser.max_gap else fail parser.input.error(
+    "the script needs to say how long a collar may be silent, such as: max_gap = 2h"
+  )
+  Script { atlas: parser.atlas, zones: parser.zones, max_gap }
+}
+
+// Letters and digits of any alphabet, with their accents, and underscores.
+fn is_word_char(c: Char) -> Bool {
+  c == '_'
+    or (unicode.is_printable(c) and not c.is_space() and not unicode.is_punctuation_or_symbol(c))
+}
+
+fn is_keyword(word: Str) -> Bool {
+  word is "max_gap" | "shape" | "zone" | "circle" | "polygon"
+    or Operator.from_name(word) is not none
+}
+
+// The text is empty if no word comes next.
+data Word { text: Text, offset: Size }
+
+fn Parser.read_word(edit self) -> Word {
+  offset = token_start(edit @input)
+  Word { text: @input.eat_chars_while(is_word_char), offset }
+}
+
+fn Parser.error(self, word: Word, message: Str) -> scan.ParseError {
+  @input.error_at(word.offset, message)
+}
+
+fn Parser.read_statement(edit self) {
+  keyword = @read_word()
+  match keyword.text[..] {
+    "max_gap" => {
+      if @max_gap is not none { fail @error(keyword, "max_gap is already set") }
+      @input.expect_token("=")
+      @max_gap =
+        read_value(edit @input, "a length of time, such as 90s, 45m, 1h30m or 2d", parse_gap)
+    }
+    "shape" => _ = @read_definition()
+    "zone" => {
+      (name, region) = @read_definition()
+      @zones.push(Zone { name, region })
+    }
+    else => fail @error(
+      keyword,
+      "expected shape, zone or max_gap, or union, intersect or minus between two shapes",
+    )
+  }
+}
+
+fn parse_gap(text: Str) -> Duration? {
+  gap = try time.parse_duration(text)
+  if gap < 0s { none } else { gap }
+}
+
+fn Parser.read_definition(edit self) -> (Text, RegionId) {
+  name = @read_word()
+  if name.text.is_empty() { fail @error(name, "expected a name") }
+  if is_keyword(name.text) {
+    fail @error(name, "\"{name.text}\" is a keyword, so it can't be a name")
+  }
+
+  if @names.has(name.text) { fail @error(name, "\"{name.text}\" is already defined") }
+
+  @input.expect_token("=")
+  region = @read_expression()
+  @names[name.text] = region
+  (name.text, region)
+}
+
+// An operation whose right side is still being read.
+data Pending { left: RegionId, operator: Operator }
+
+// This keeps its own stack in place of recursion, so parentheses can nest to any depth.
+fn Parser.read_expression(edit self) -> RegionId {
+  var pending: Pending? = none, outside_parentheses = List<Pending?>()
+  loop {
+    while @input.eat_token("(") { outside_parentheses.push(pending.take()) }
+    var region = @read_shape()
+
+    // Finish every operation and parenthesis that ends with this shape.
+    loop {
+      if pending is some(Pending { left, operator }) {
+        region = @atlas.add(:combined(left, operator, region))
+      }
+
+      if @read_operator(previous: pending?.operator) is some(operator) {
+        pending = Pending { left: region, operator }
+        break
+      }
+
+      pending = outside_parentheses.pop() else return region
+      @input.expect_token(")")
+    }
+  }
+}
+
+// People disagree on what `a minus b union c` means, so no operator binds tighter than another.
+fn Parser.read_operator(edit self, previous: Operator?) -> Operator? {
+  before = @input
+  word = @read_word()
+  operator = Operator.from_name(word.text) else {
+    @input = before
+    return none
+  }
+
+  if previous is some(other) and other != operator {
+    fail @error(word, "add parentheses to say whether {other.name} or {operator.name} comes first")
+  }
+
+  operator
+}
+
+fn Parser.read_shape(edit self) -> RegionId {
+  word = @read_word()
+  if word.text == "circle" { return @atlas.add(:circle(read_circle(edit @input))) }
+  if word.text == "polygon" { return @atlas.add(:polygon(read_polygon(edit @input))) }
+  if word.text.is_empty() or is_keyword(word.text) {
+    fail @error(word, "expected a name, a circle or a polygon")
+  }
+
+  @names.get(word.text) else fail @error(word, "\"{word.text}\" isn't defined above")
+}

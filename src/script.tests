@@ -1,0 +1,72 @@
+import ./geometry { Number, Point }
+
+fn mistake(text: Str) -> Text {
+  _ = parse(text) catch e { return "{e.line}:{e.column}: {e.message}" }
+  "no mistake"
+}
+
+// Draws an expression along the x axis, from 0 to 10.
+fn picture(expression: Str) -> Text {
+  script = parse("""
+    max_gap = 1h
+    shape a = circle((3, 0), 3)  # from 0 to 6
+    shape b = polygon((4, 0), (9, 0), (9, 1))
+    shape c = circle((6, 0), 1)
+    zone drawn = {expression}
+    """)
+  List
+    .filled_by(11, x => {
+      inside = script.atlas.locate(Point { x: Number(x), y: 0 })
+      if inside[script.zones[0].region] { "#" } else { "." }
+    })
+    .join("")
+}
+
+test "only zones are listed, in the script's order, and they can be used again" {
+  script = parse(
+    "\u{feff}zone prés_2 = circle((0, 0), 1)\r\nshape s = prés_2\r\nzone जंगल = s max_gap = 1h30m"
+  )
+  expect script.zones.map(zone => zone.name) == ["prés_2", "जंगल"]
+  expect script.max_gap == 90m
+}
+
+test "an operator repeats from left to right, and parentheses group" {
+  expect picture("a union b") == "##########."
+  expect picture("a intersect b intersect c") == ".....##...."
+  expect picture("a minus b minus c") == "####......."
+  expect picture("a minus (b minus c)") == "####.##...."
+  expect picture("((a minus b)) union\n (c)") == "####.###..."
+  expect picture("a minus (b union circle((1, 0), 0))") == "#.##......."
+}
+
+test "subtractions nest to any depth" {
+  expect picture("a minus (".repeat(20_000) + "c" + ")".repeat(20_000)) == ".....##...."
+}
+
+test "each mistake is reported where it is" {
+  den = "shape den = circle((0, 0), 1)\n"
+  expect mistake(den + "zone z = den minus den union den")
+    == "2:24: add parentheses to say whether minus or union comes first"
+  expect mistake(den + "zone z = den minus (den) union den").starts_with("2:26: add parentheses")
+  expect mistake(den + "zone z = den minus z") == `2:20: "z" isn't defined above`
+  expect mistake(den + "zone den = den") == `2:6: "den" is already defined`
+  expect mistake(den + "zone minus = den") == `2:6: "minus" is a keyword, so it can't be a name`
+  expect mistake(den + "zone = den") == "2:6: expected a name"
+  expect mistake(den + "zone z = den minus\nzone y = den")
+    == "3:1: expected a name, a circle or a polygon"
+  expect mistake(den + "zone z = (den").starts_with("2:14: expected")
+  expect mistake(den + "zone z = den - den").starts_with("2:14: expected shape, zone or max_gap")
+  expect mistake(den + "max_gap = 1h").starts_with("2:13: the script needs a zone")
+  expect mistake(den + "zone z = den").starts_with("2:13: the script needs to say how long")
+  expect mistake("max_gap = 1h max_gap = 2h") == "1:14: max_gap is already set"
+}
+
+test "a gap needs a unit, and can't be negative" {
+  expect mistake("max_gap = " + each("90", "-1h", "", "2 h"))
+    .starts_with("1:11: expected a length of time")
+}
+
+test "a polygon that crosses itself is rejected even if no zone uses it" {
+  expect mistake("shape unused = polygon((0, 0), (1, 1), (1, 0), (0, 1))")
+    .starts_with("1:23: this polygon crosses")
+}
