@@ -1,0 +1,116 @@
+// Reads a CSV file of fixes, a line at a time, into a track for each animal.
+import csv
+import system
+import time
+import ./geometry { Coordinate, Point }
+import ./tracks { Conflict, Fix, Track }
+
+pub data BadLine { line: Int, message: Text }
+
+// The position of each column that we need. A file may have others.
+data Columns { animal: Size, time: Size, x: Size, y: Size, count: Size }
+
+pub type Reader {
+  rows: csv.LineReader,
+  columns: Columns?,  // This is none until the header has been read.
+  by_animal: Map<Text, List<Fix>>,
+}
+
+pub fn Reader.new() -> Reader {
+  var rows = csv.line_reader(',')
+  rows.max_row_bytes = system.no_limit
+  Reader { rows, columns: none, by_animal: Map() }
+}
+
+pub fn Reader.add_line(edit self, line: [u8]) { @handle(@rows.add_line(line)) }
+
+// Returns the tracks in order of the animals' names.
+pub fn Reader.finish(take self) -> List<Track> {
+  @handle(@rows.end())
+  if @columns is none {
+    fail BadLine { line: 1, message: "expected a header, such as: animal,time,x,y" }
+  }
+
+  var all = List<Track>()
+  for animal, fixes in @by_animal {
+    all.push(Track(animal, fixes) catch Conflict(conflict) {
+      fail describe_conflict(animal, conflict)
+    })
+  }
+
+  all.sort_by(track => track.animal[..])
+  all
+}
+
+fn describe_conflict(animal: Str, conflict: Conflict) -> BadLine {
+  Conflict { first, second } = conflict
+  message = "\"{animal}\" is at {second.point}, but line {first.line} has it at {first.point} at the same time"
+  BadLine { line: second.line, message }
+}
+
+fn Reader.handle(edit self, outcome: csv.LineResult) {
+  match outcome {
+    :need_input => {}
+    :invalid(kind) => fail BadLine { line: @rows.error_line(), message: "{kind.message()}" }
+    :row => if @columns is some(columns) {
+      (animal, fix) = read_row(@rows.row, columns, @rows.line)
+      @by_animal.get_or_insert(animal, []).push(fix)
+    } else {
+      @columns = read_header(@rows.row, @rows.line)
+    }
+  }
+}
+
+fn read_header(cells: [Text], line: Int) -> Columns {
+  names = cells.map(cell => cell.trim().lower_ascii())
+  Columns {
+    animal: find_column(names, "animal", line),
+    time: find_column(names, "time", line),
+    x: find_column(names, "x", line),
+    y: find_column(names, "y", line),
+    count: names.size,
+  }
+}
+
+fn find_column(names: [Text], wanted: Str, line: Int) -> Size {
+  if names.count(name => name == wanted) > 1 {
+    fail BadLine { line, message: "the header has more than one column called \"{wanted}\"" }
+  }
+
+  names.find_where(name => name == wanted)
+    else fail BadLine { line, message: "the header has no column called \"{wanted}\"" }
+}
+
+fn read_row(cells: [Text], columns: Columns, line: Int) -> (Str, Fix) {
+  if cells.size != columns.count {
+    fail BadLine {
+      line,
+      message: "expected {columns.count} cells, as in the header, but found {cells.size}",
+    }
+  }
+
+  animal = cells[columns.animal].trim()
+  if animal.is_empty() or animal.chars.any(c => c.is_unsafe_to_print()) {
+    fail bad_cell(line, "animal", animal, "a name with no control characters")
+  }
+
+  time_text = cells[columns.time].trim()
+  moment = time.parse(time_text) else fail bad_cell(
+    line,
+    "time",
+    time_text,
+    "a time with its offset from UTC, such as 2026-05-01T06:30:00Z",
+  )
+  x = read_coordinate(cells[columns.x], "x", line)
+  y = read_coordinate(cells[columns.y], "y", line)
+  (animal, Fix { time: moment, point: Point { x, y }, line })
+}
+
+fn read_coordinate(cell: Str, column: Str, line: Int) -> Coordinate {
+  geometry.parse_coordinate(cell.trim())
+    else fail bad_cell(line, column, cell, geometry.coordinate_rule)
+}
+
+fn bad_cell(line: Int, column: Str, cell: Str, expected: Str) -> BadLine {
+  BadLine { line, message: "{column} should be {expected}, but is \"{cell}\"" }
+}

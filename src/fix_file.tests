@@ -1,0 +1,61 @@
+fn read_tracks(text: Str) -> List<Track> {
+  var reader = Reader()
+  for line in text.lines() { reader.add_line(line) }
+  reader.finish()
+}
+
+fn summary(text: Str) -> List<Text> {
+  read_tracks(text).flat_map(
+    track => track.fixes.map(fix => "{track.animal} {fix.time} {fix.point} line {fix.line}")
+  )
+}
+
+fn mistake(text: Str) -> Text {
+  _ = read_tracks(text) catch BadLine(e) { return "{e.line}: {e.message}" }
+  "no mistake"
+}
+
+const header = "animal,time,x,y\n"
+
+test "columns are found by name, and rows are sorted by animal and then by time" {
+  file = """
+    Y, X ,note,Time,note,animal
+    2,1,"seen,
+    briefly",2026-05-01T07:00:00Z,,wolf
+
+    4, 3.5,,2026-05-01 08:00:00+02:00,, wolf
+    6,5,,2026-05-01T07:00:00Z,,"elk, ""Ada\"\"\"
+    """
+  expect summary(file) == [
+    `elk, "Ada" 2026-05-01T07:00:00.000Z (5, 6) line 6`,
+    "wolf 2026-05-01T06:00:00.000Z (3.5, 4) line 5",
+    "wolf 2026-05-01T07:00:00.000Z (1, 2) line 2",
+  ]
+}
+
+test "a file needs a header, but needn't have any fixes" {
+  expect summary(header).is_empty()
+  expect mistake("") == "1: expected a header, such as: animal,time,x,y"
+  expect mistake("elk,2026-05-01T07:00:00Z,1,2") == `1: the header has no column called "animal"`
+  expect mistake("animal,time,x,y,X") == `1: the header has more than one column called "x"`
+}
+
+test "a row that can't be read exactly is refused, with its line" {
+  expect mistake(header + "elk,2026-05-01T07:00:00Z,1,5,2")
+    == "2: expected 4 cells, as in the header, but found 5"
+  expect mistake(header + "elk,2026-05-01T07:00:00Z,1")
+    == "2: expected 4 cells, as in the header, but found 3"
+  expect mistake(header + "elk,2026-05-01T07:00:00Z,,")
+    == "2: x should be {geometry.coordinate_rule}, but is \"\""
+  expect mistake(header + "elk,2026-05-01T07:00:00Z,1,0.0000000001").starts_with("2: y should be")
+  expect mistake(header + "elk,2026-05-01T07:00:00,1,2").starts_with("2: time should be")
+  expect mistake(header + "elk,2026-02-30T07:00:00Z,1,2").starts_with("2: time should be")
+  expect mistake(header + " ,2026-05-01T07:00:00Z,1,2").starts_with("2: animal should be")
+  expect mistake(header + "e\u{1b}lk,2026-05-01T07:00:00Z,1,2").starts_with("2: animal should be")
+  expect mistake(header + "\n\"elk,2026-05-01T07:00:00Z,1,2\nelk").starts_with("3: ")
+}
+
+test "two places at one time are refused, however the time is written" {
+  expect mistake(header + "elk,2026-05-01T07:00:00Z,1,2\nelk,2026-05-01T09:00:00+02:00,1,3")
+    == `3: "elk" is at (1, 3), but line 2 has it at (1, 2) at the same time`
+}
