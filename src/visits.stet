@@ -1,0 +1,124 @@
+// Turns a track into visits.
+import ./regions { is_in_region }
+import ./script { Script }
+import ./tracks { Fix, Track }
+
+// The positions in a track of a visit's first fix and its last.
+pub data Visit { first: Size, last: Size }
+
+// Whether the fix at `at` belongs to the same visit as the one before it.
+pub spec fn continues(fixes: [Fix], inside: [Bool], max_gap: Duration, at: Int) -> Bool {
+  0 < at < fixes.size
+    and at < inside.size
+    and inside[at - 1]
+    and inside[at]
+    and fixes[at].time - fixes[at - 1].time <= max_gap
+}
+
+// Whether these are exactly the visits that the first `count` fixes make.
+pub spec fn are_the_visits(
+  visits: [Visit],
+  fixes: [Fix],
+  inside: [Bool],
+  max_gap: Duration,
+  count: Int,
+) -> Bool {
+  is_each_unbroken = every visit in visits {
+    visit.first <= visit.last < count <= inside.size
+      and inside[visit.first]
+      and every at in visit.first + 1..=visit.last { continues(fixes, inside, max_gap, at) }
+  }
+
+  is_each_whole = every visit in visits {
+    not continues(fixes, inside, max_gap, visit.first)
+      and (visit.last + 1 == count or not continues(fixes, inside, max_gap, visit.last + 1))
+  }
+
+  are_in_order = every later in 0..visits.size {
+    every earlier in 0..later { visits[earlier].last < visits[later].first }
+  }
+
+  is_none_missing = every at, is_inside in inside {
+    if at < count and is_inside {
+      any visit in visits { visit.first <= at <= visit.last }
+    }
+  }
+
+  is_each_unbroken and is_each_whole and are_in_order and is_none_missing
+}
+
+// `inside` says, for each fix, whether it's in the zone.
+fn group_into_visits(fixes: [Fix], inside: [Bool], max_gap: Duration) -> List<Visit> {
+  require inside.size == fixes.size
+  claim are_the_visits(result, fixes, inside, max_gap, fixes.size)
+
+  var visits = List<Visit>()
+  for at, fix in fixes {
+    invariant are_the_visits(visits, fixes, inside, max_gap, at)
+
+    if not inside[at] { continue }
+    if at > 0 and inside[at - 1] and fix.time - fixes[at - 1].time <= max_gap {
+      visits[visits.size - 1].last = at
+    } else {
+      visits.push(Visit { first: at, last: at })
+    }
+  }
+
+  visits
+}
+
+// For each fix of a track, whether it's in one of the script's zones.
+pub spec fn presence(script: Script, zone: Int, track: Track) -> [Bool] {
+  track.fixes.map(fix => is_in_region(fix.point, script.atlas.regions, script.zones[zone].region))
+}
+
+fn presence_by_zone(script: Script, track: Track) -> List<List<Bool>> {
+  claim result.size == script.zones.size
+  claim every zone, inside in result { inside == presence(script, zone, track) }
+
+  var by_zone = List.filled(script.zones.size, List<Bool>())
+  for at, fix in track.fixes {
+    invariant by_zone.size == script.zones.size
+    invariant every zone, inside in by_zone { inside == presence(script, zone, track)[..at] }
+
+    in_region = script.atlas.locate(fix.point)
+    for index, zone in script.zones {
+      invariant by_zone.size == script.zones.size
+      invariant every other, inside in by_zone {
+        inside == presence(script, other, track)[..if other < index { at + 1 } else { at }]
+      }
+
+      by_zone[index].push(in_region[zone.region])
+    }
+  }
+
+  by_zone
+}
+
+// Returns a list of visits for each of the script's zones.
+pub fn visits_by_zone(script: Script, track: Track) -> List<List<Visit>> {
+  claim result.size == script.zones.size
+  claim every zone, visits in result {
+    are_the_visits(
+      visits,
+      track.fixes,
+      presence(script, zone, track),
+      script.max_gap,
+      track.fixes.size,
+    )
+  }
+
+  presence_by_zone(script, track)
+    .map(inside => group_into_visits(track.fixes, inside, script.max_gap))
+}
+
+// At every instant of a visit, the animal has been seen in the zone within the allowed gap, and
+// it's next seen there too.
+pub proof fn no_outage_counts(script: Script, track: Track, zone: Size, visit: Visit, at: Size) {
+  require zone < script.zones.size, visits_by_zone(script, track)[zone].has(visit)
+  require visit.first <= at <= visit.last
+  claim is_in_region(track.fixes[at].point, script.atlas.regions, script.zones[zone].region)
+  claim if at < visit.last {
+    0s < track.fixes[at + 1].time - track.fixes[at].time <= script.max_gap
+  }
+}
