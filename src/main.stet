@@ -1,4 +1,4 @@
-// geofence SCRIPT FIXES
+// geofence [--csv] SCRIPT FIXES
 //
 // Runs a script of zones against a file of collar fixes, and prints the visits.
 import cli
@@ -14,6 +14,7 @@ import ./tracks { Track }
 data Options {
   script: cli.File,       // the zones, and how long a collar may be silent
   fixes: cli.FileOrDash,  // CSV with the columns animal, time, x and y, or - for standard input
+  csv: Bool,              // print CSV in place of a table
 }
 
 Options is cli.Cli { script as "SCRIPT", fixes as "FIXES" }
@@ -30,7 +31,8 @@ fn make_report(options: Options) -> Text {
   claim never uses Stdin except [read_tracks]
 
   zones = script.parse(io.read_text(options.script.path()))
-  report.as_table(report.rows(zones, read_tracks(options.fixes)))
+  rows = report.rows(zones, read_tracks(options.fixes))
+  if options.csv { report.as_csv(rows) } else { report.as_table(rows) }
 }
 
 fn main() -> u8 {

@@ -31,6 +31,24 @@ test "the example's visits are printed, from a file or standard input" with scen
   })
 }
 
+test "--csv gives durations in seconds, and names that are safe in a spreadsheet" with scenarios {
+  input = """
+    animal,time,x,y
+    "elk, old",2026-05-01T08:00:00+02:00,1,1
+    "elk, old",2026-05-01T06:01:40.25Z,1,1
+    =1+1,2026-05-01T06:00:00Z,1,1
+    """
+  stdout = """
+    animal,zone,first,last,seconds,fixes
+    "'=1+1","grazing","2026-05-01T06:00:00Z","2026-05-01T06:00:00Z","0","1"
+    "elk, old",grazing,2026-05-01T06:00:00Z,2026-05-01T06:01:40.25Z,100.25,2
+
+    """
+  with_tool(() => {
+    expect run_command("--csv zones -", input: input) == CommandResult { stdout }
+  })
+}
+
 test "with no visits, only the heading is printed" with scenarios {
   with_tool(() => {
     expect run_command("zones -", input: "animal,time,x,y")

@@ -1,4 +1,5 @@
 // Lists the visits of every animal to every zone.
+import csv
 import time
 import unicode
 import ./script { Script }
@@ -38,4 +39,18 @@ pub fn as_table(report: [Row]) -> Text {
   }
 
   unicode.format_table(lines, [:left, :left, :left, :left, :right, :right])
+}
+
+type Seconds = Decimal(6)
+
+pub fn as_csv(report: [Row]) -> Text {
+  // This marks a name that a spreadsheet would run as a formula.
+  var writer = csv.Writer.for_people(',', line_ending: :lf)
+  writer.write_row(["animal", "zone", "first", "last", "seconds", "fixes"])
+  for row in report {
+    seconds = Seconds.units((row.last - row.first).micros()).text().without_trailing_zeros()
+    writer.write_row([row.animal, row.zone, utc(row.first), utc(row.last), seconds, "{row.fixes}"])
+  }
+
+  writer.take_text()
 }
