@@ -124,3 +124,31 @@ spec fn fraction_at(edge: Edge, point: Point) -> Fraction {
 spec fn fraction_at_line(edge: Edge, line: Edge) -> Fraction {
   fraction(turn(line, edge.from), turn(line, edge.from) - turn(line, edge.to))
 }
+
+pub proof fn meeting_edges_overlap(a: Edge, b: Edge) {
+  require edges_meet(a, b)
+  claim min(a.from.x, a.to.x) <= max(b.from.x, b.to.x)
+    and min(b.from.x, b.to.x) <= max(a.from.x, a.to.x)
+  claim min(a.from.y, a.to.y) <= max(b.from.y, b.to.y)
+    and min(b.from.y, b.to.y) <= max(a.from.y, a.to.y)
+
+  if straddles(a, b) and straddles(b, a) {
+    straddling_edges_share_a_point(a, b)
+    ranges_overlap(
+      a.from.x,
+      a.to.x,
+      fraction_at_line(a, b),
+      b.from.x,
+      b.to.x,
+      fraction_at_line(b, a),
+    )
+    ranges_overlap(
+      a.from.y,
+      a.to.y,
+      fraction_at_line(a, b),
+      b.from.y,
+      b.to.y,
+      fraction_at_line(b, a),
+    )
+  }
+}

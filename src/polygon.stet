@@ -1,11 +1,44 @@
 // Polygons, whose outlines never cross or touch themselves.
+import ./bounds { Bounds, clear_edge_meets_nothing_inside, encloses }
 import ./edges { Edge, crosses_ray, edges_meet, is_on_edge }
 import ./geometry { Point }
 
 pub type Corners = List<Point> where it.size >= 3
 
-pub type Polygon { pub readonly edges: List<Edge> }
+// A surveyed boundary has many thousands of edges. So they're taken in stretches of this many, and
+// a stretch is skipped if its bounds show that it can't matter.
+const stretch_size = 64
+
+pub type Polygon { pub readonly edges: List<Edge>, stretches: List<Bounds> }
   claim is_simple(@edges)
+  claim are_bounds_of(@stretches, @edges)
+
+spec fn are_bounds_of(stretches: [Bounds], edges: [Edge]) -> Bool {
+  stretches.size == edges.size.ceil_div(stretch_size)
+    and every i, edge in edges { encloses(stretches[i / stretch_size], edge) }
+}
+
+// The positions of a stretch's edges, leaving out any from `limit` on.
+fn span(stretch: Int, limit: Int) -> (Int, Int) {
+  (stretch * stretch_size, min((stretch + 1) * stretch_size, limit))
+}
+
+fn bound_stretches(edges: [Edge]) -> List<Bounds> {
+  claim are_bounds_of(result, edges)
+
+  var stretches = List<Bounds>()
+  for stretch in 0..edges.size.ceil_div(stretch_size) {
+    invariant stretches.size == stretch
+    invariant every i, edge in edges {
+      if i < stretch * stretch_size { encloses(stretches[i / stretch_size], edge) }
+    }
+
+    (start, end) = span(stretch, edges.size)
+    stretches.push(Bounds.around(edges[start..end]))
+  }
+
+  stretches
+}
 
 // Two edges that meet where they shouldn't. Edge n starts at corner n.
 pub data Clash { first: Size, second: Size }
@@ -52,15 +85,37 @@ fn clashes(edges: [Edge], first: Int, second: Int) -> Bool {
   edges[first].meets(edges[second])
 }
 
-fn find_clash(edges: [Edge]) -> Clash? {
+fn find_clash(edges: [Edge], stretches: [Bounds]) -> Clash? {
+  proved require are_bounds_of(stretches, edges)
   claim (result is none) == is_simple(edges)
   claim if result is some(clash) {
     clash.first < clash.second < edges.size and edges_clash(edges, clash.first, clash.second)
   }
 
   for second in 0..edges.size {
-    for first in 0..second {
-      if clashes(edges, first, second) { return Clash { first, second } }
+    invariant every done in 0..second {
+      every first in 0..done { not edges_clash(edges, first, done) }
+    }
+
+    for stretch in 0..second.ceil_div(stretch_size) {
+      invariant every first in 0..second {
+        if first < stretch * stretch_size { not edges_clash(edges, first, second) }
+      }
+
+      (start, end) = span(stretch, second)
+      if stretches[stretch].is_clear_of(edges[second]) {
+        prove every first in start..end { not edges_clash(edges, first, second) } by {
+          clear_edge_meets_nothing_inside(stretches[stretch], edges[first], edges[second])
+        }
+
+        continue
+      }
+
+      for first in start..end {
+        invariant every done in 0..first { not edges_clash(edges, done, second) }
+
+        if clashes(edges, first, second) { return Clash { first, second } }
+      }
     }
   }
 
@@ -76,8 +131,9 @@ pub fn Polygon.new(corners: Corners) -> Polygon {
   }
 
   edges = outline(corners)
-  if find_clash(edges) is some(clash) { fail clash }
-  Polygon { edges }
+  stretches = bound_stretches(edges)
+  if find_clash(edges, stretches) is some(clash) { fail clash }
+  Polygon { edges, stretches }
 }
 
 // A point is in a polygon if it's on the outline, or a ray from it crosses the outline an odd
@@ -91,6 +147,26 @@ pub fn Polygon.contains(self, point: Point) -> Bool {
   claim result == is_in_polygon(point, self)
   claim never panics
 
-  @edges.any(edge => edge.contains(point))
-    or @edges.count(edge => edge.passes_right_of(point)) % 2 == 1
+  var crossings = 0
+  for stretch, bounds in @stretches {
+    invariant every edge in @edges[..min(stretch * stretch_size, @edges.size)] {
+      not is_on_edge(point, edge)
+    }
+
+    invariant crossings
+      == @edges[..min(stretch * stretch_size, @edges.size)].count(edge => crosses_ray(edge, point))
+
+    (start, end) = span(stretch, @edges.size)
+    edges = @edges[start..end]
+    prove every edge in edges { encloses(bounds, edge) }
+    if not bounds.is_level_with(point) {
+      prove edges.count(edge => crosses_ray(edge, point)) == 0
+      continue
+    }
+
+    if edges.any(edge => edge.contains(point)) { return true }
+    crossings += edges.count(edge => edge.passes_right_of(point))
+  }
+
+  crossings % 2 == 1
 }

@@ -97,3 +97,26 @@ test "a polygon contains the points that its outline goes around" (
     }
   }
 }
+
+// A spine up the y axis, with teeth that point right. The last edge closes the spine.
+fn saw(teeth: Int) -> List<(Int, Int)> {
+  List.filled_by(2 * teeth + 1, y => (if y % 2 == 1 { 3 } else { 1 }, y)) + [(0, 2 * teeth), (0, 0)]
+}
+
+test "a long outline is followed from one stretch to the next" {
+  teeth = each(30, 31, 100)
+  polygon = through(saw(teeth))
+  for y in 0..=2 * teeth {
+    for x in -1..=4 {
+      expect polygon.contains(at(Number(x), Number(y)))
+        == (0 <= x <= if y % 2 == 1 { 3 } else { 1 })
+    }
+  }
+}
+
+test "a clash is found between edges that are far apart along the outline" {
+  notch = each(2, 62, 64, 66, 128, 198)
+  var corners = saw(100)
+  corners[notch] = (0, notch)
+  expect through(corners) fails Clash { first: notch - 1, second: 201 }
+}
