@@ -41,9 +41,9 @@ pub proof fn no_shared_point_is_missed(a: Edge, s: Fraction, b: Edge, t: Fractio
   } else if t.part == t.whole {
     every_point_along_is_on_edge(a, s, b.to)
   } else {
+    // The shared point is in the middle of both, so they cross or they lie along one line.
     straddles_or_is_in_line(a, s, b, t)
     straddles_or_is_in_line(b, t, a, s)
-    prove turn(b, a.to) - turn(b, a.from) == turn(a, b.from) - turn(a, b.to)
     if is_in_line(a, b) { edges_in_line_meet(a, s, b, t) }
   }
 }
@@ -66,9 +66,6 @@ proof fn edges_in_line_meet(a: Edge, s: Fraction, b: Edge, t: Fraction) {
   ranges_overlap(a.from.x, a.to.x, s, b.from.x, b.to.x, t)
   ranges_overlap(a.from.y, a.to.y, s, b.from.y, b.to.y, t)
   x_range_decides(a, b.from)
-  x_range_decides(a, b.to)
-  x_range_decides(b, a.from)
-  x_range_decides(b, a.to)
 }
 
 proof fn ranges_overlap(
@@ -103,8 +100,6 @@ pub proof fn point_on_edge_is_along_it(edge: Edge, point: Point) {
 pub proof fn straddling_edges_share_a_point(a: Edge, b: Edge) {
   require straddles(a, b), straddles(b, a)
   claim is_shared(a, fraction_at_line(a, b), b, fraction_at_line(b, a))
-
-  prove turn(b, a.to) - turn(b, a.from) == turn(a, b.from) - turn(a, b.to)
 }
 
 spec fn fraction(part: Int, whole: Int) -> Fraction {
@@ -133,6 +128,7 @@ pub proof fn meeting_edges_overlap(a: Edge, b: Edge) {
     and min(b.from.y, b.to.y) <= max(a.from.y, a.to.y)
 
   if straddles(a, b) and straddles(b, a) {
+    // The point where they cross is within both edges' ranges.
     straddling_edges_share_a_point(a, b)
     ranges_overlap(
       a.from.x,

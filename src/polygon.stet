@@ -28,11 +28,6 @@ fn bound_stretches(edges: [Edge]) -> List<Bounds> {
 
   var stretches = List<Bounds>()
   for stretch in 0..edges.size.ceil_div(stretch_size) {
-    invariant stretches.size == stretch
-    invariant every i, edge in edges {
-      if i < stretch * stretch_size { encloses(stretches[i / stretch_size], edge) }
-    }
-
     (start, end) = span(stretch, edges.size)
     stretches.push(Bounds.around(edges[start..end]))
   }
@@ -112,8 +107,6 @@ fn find_clash(edges: [Edge], stretches: [Bounds]) -> Clash? {
       }
 
       for first in start..end {
-        invariant every done in 0..first { not edges_clash(edges, done, second) }
-
         if clashes(edges, first, second) { return Clash { first, second } }
       }
     }

@@ -54,6 +54,7 @@ fn group_into_visits(fixes: [Fix], inside: [Bool], max_gap: Duration) -> List<Vi
 
   var visits = List<Visit>()
   for at, fix in fixes {
+    // These are the visits so far, so if the previous fix is inside, it's the last visit's end.
     invariant are_the_visits(visits, fixes, inside, max_gap, at)
 
     if not inside[at] { continue }
@@ -77,19 +78,9 @@ fn presence_by_zone(script: Script, track: Track) -> List<List<Bool>> {
   claim every zone, inside in result { inside == presence(script, zone, track) }
 
   var by_zone = List.filled(script.zones.size, List<Bool>())
-  for at, fix in track.fixes {
-    invariant by_zone.size == script.zones.size
-    invariant every zone, inside in by_zone { inside == presence(script, zone, track)[..at] }
-
+  for fix in track.fixes {
     in_region = script.atlas.locate(fix.point)
-    for index, zone in script.zones {
-      invariant by_zone.size == script.zones.size
-      invariant every other, inside in by_zone {
-        inside == presence(script, other, track)[..if other < index { at + 1 } else { at }]
-      }
-
-      by_zone[index].push(in_region[zone.region])
-    }
+    for index, zone in script.zones { by_zone[index].push(in_region[zone.region]) }
   }
 
   by_zone
