@@ -19,6 +19,8 @@ data Options {
 
 Options is cli.Cli { script as "SCRIPT", fixes as "FIXES" }
 
+fn read_script(file: cli.File) -> script.Script { script.parse(io.read_text(file.path())) }
+
 fn read_tracks(file: cli.FileOrDash) -> List<Track> {
   var reader = fix_file.Reader()
   io.reader_or_stdin(file.path()).each_line(line => reader.add_line(line))
@@ -29,8 +31,9 @@ fn make_report(options: Options) -> Text {
   // No fix is read until the whole script, and so every polygon, has been accepted.
   claim before read_tracks(_) { script.parse returned _ }
   claim never uses Stdin except [read_tracks]
+  claim never uses files except [read_script, read_tracks]
 
-  zones = script.parse(io.read_text(options.script.path()))
+  zones = read_script(options.script)
   rows = report.rows(zones, read_tracks(options.fixes))
   if options.csv { report.as_csv(rows) } else { report.as_table(rows) }
 }
