@@ -21,3 +21,21 @@
    zone is in exactly one visit.
 6. A silence longer than I allow never counts as time spent in a zone.
 7. The order of the rows in my file doesn't change the report.
+
+## Other rules that a user would notice
+- A silence of exactly `max_gap` doesn't end a visit. `max_gap` may be zero, but not negative.
+- A visit runs from its first fix to its last, so one with a single fix lasts `0s`.
+- An animal has no row for a zone that it never visits. With no visits at all, only the heading is
+  printed, and the exit code is 0.
+- Only the first mistake is reported, such as the first pair of edges that meet, and no report is
+  printed.
+- Every polygon is checked, even one that no zone uses. A script needs at least one zone.
+- A corner that's repeated straight away, or the first corner repeated at the end, counts once.
+- A circle with a radius of 0 is its center.
+- A name in a script can't be defined twice or be a keyword, and its case matters.
+- Column names are matched in any case. Spaces around a cell and empty lines are ignored, and every
+  row has as many cells as the header.
+- Animals' names are compared and sorted byte by byte, so `Elk` and `elk` are two animals. A name
+  can't be empty or hold control characters.
+- Times are read to the microsecond, and finer digits are dropped.
+- In `--csv`, a name that a spreadsheet would run as a formula gets a `'` in front.
