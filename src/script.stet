@@ -7,7 +7,7 @@ import scan { Scanner }
 import time
 import unicode
 import ./regions { Atlas, Operator, RegionId }
-import ./shape_syntax { read_circle, read_polygon, read_value, token_start }
+import ./shape_syntax { next_value, read_circle, read_polygon, read_value, token_start }
 
 // A region whose visits are reported.
 pub data Zone { name: Text, region: RegionId }
@@ -25,9 +25,19 @@ type Parser {
 }
 
 pub fn parse(text: Str) -> Script {
+  // The script's gap is the one that was read, with nothing done to it since.
+  claim if succeeds {
+    read_gap returned _ and every read_gap(_) returned gap { result.max_gap == gap }
+  }
+
   // Some editors begin a file with a byte-order mark.
   var parser = Parser { input: scan.new(text.trim_prefix("\u{feff}"), scan.Comments { line: "#" }) }
-  while parser.input.skip_to_token() is not none { parser.read_statement() }
+  while parser.input.skip_to_token() is not none {
+    invariant every read_gap(_) returned gap { parser.max_gap == gap }
+    invariant if parser.max_gap is not none { read_gap returned _ }
+
+    parser.read_statement()
+  }
 
   if parser.zones.is_empty() {
     fail parser.input.error("the script needs a zone, such as: zone den = circle((0, 0), 50)")
@@ -68,8 +78,7 @@ fn Parser.read_statement(edit self) {
     "max_gap" => {
       if @max_gap is not none { fail @error(keyword, "max_gap is already set") }
       @input.expect_token("=")
-      @max_gap =
-        read_value(edit @input, "a length of time, such as 90s, 45m, 1h30m or 2d", parse_gap)
+      @max_gap = read_gap(edit @input)
     }
     "shape" => _ = @read_definition()
     "zone" => {
@@ -83,7 +92,23 @@ fn Parser.read_statement(edit self) {
   }
 }
 
+// A gap is rounded down to the microsecond, so it never allows more than the script does.
+spec fn is_written_gap(text: [u8], gap: Duration) -> Bool {
+  time.written_duration(text) is some(nanoseconds)
+    and nanoseconds >= 0
+    and gap.micros() == nanoseconds / 1000
+}
+
+fn read_gap(edit input: Scanner) -> Duration {
+  claim if succeeds { is_written_gap(next_value(old input), result) }
+
+  read_value(edit input, "a length of time, such as 90s, 45m, 1h30m or 2d", parse_gap)
+}
+
 fn parse_gap(text: Str) -> Duration? {
+  claim if result is some(gap) { is_written_gap(text, gap) }
+  claim if time.parse_duration(text) is some(gap) and gap >= 0s { result == gap }
+
   gap = try time.parse_duration(text)
   if gap < 0s { none } else { gap }
 }

@@ -61,6 +61,36 @@ test "each mistake is reported where it is" {
   expect mistake("max_gap = 1h max_gap = 2h") == "1:14: max_gap is already set"
 }
 
+fn gap_of(written: Str) -> Duration {
+  parse("max_gap = {written} zone z = circle((0, 0), 1)").max_gap
+}
+
+test gap_of {
+  "0s"         => 0s
+  "90s"        => 90s
+  "45m"        => 45m
+  "24h"        => 24h
+  "24h1s"      => 86_401s
+  "25h"        => 25h
+  "1.5d"       => 36h
+  "2d"         => 48h
+  "1d2h3m4s"   => 93_784s
+  "36500d"     => 876_000h
+  "0.0000019s" => 1us
+}
+
+test "a gap is the sum of its parts" (days: u16, hours: u16, minutes: u16, seconds: u32) {
+  total = ((Int(days) * 24 + hours) * 60 + minutes) * 60 + seconds
+  expect gap_of("{days}d{hours}h{minutes}m{seconds}s") == total * 1s
+  expect gap_of("{total}s") == total * 1s
+}
+
+test "a gap that's unclear or too long to hold is refused, and never guessed at" {
+  expect mistake("max_gap = " + each("1M", "1mo", "30m1h", "1h1h", "-0.0000001s", "999999999999d"))
+    .starts_with("1:11: expected a length of time")
+  expect mistake("max_gap = 1h 30m").starts_with("1:14: expected shape, zone or max_gap")
+}
+
 test "a gap needs a unit, and can't be negative" {
   expect mistake("max_gap = " + each("90", "-1h", "", "2 h"))
     .starts_with("1:11: expected a length of time")

@@ -16,8 +16,21 @@ pub fn token_start(edit input: Scanner) -> Size {
   input.offset()
 }
 
+// The whole of the number or the length of time that comes next.
+pub spec fn next_value(input: Scanner) -> Str {
+  var ahead = input
+  _ = ahead.skip_to_token()
+  ahead.eat_word(number_bytes)
+}
+
 // Reads a number or a length of time. `expected` describes what `parse` accepts.
 pub fn read_value<T: Plain>(edit input: Scanner, expected: Str, parse: fn(Str) -> T?) -> T {
+  claim if parse(next_value(old input)) is some(value) {
+    succeeds and identical(result, value)
+  } else {
+    fails
+  }
+
   start = token_start(edit input)
   parse(input.eat_word(number_bytes)) else fail input.error_at(start, "expected {expected}")
 }

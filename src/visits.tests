@@ -27,4 +27,9 @@ test "a silence ends a visit only if it's longer than the script allows" {
   expect visits_for("7d", [(0h, 0), (8000 * 365 * 24h, 0)]) == [[(0, 0), (1, 1)], []]
 }
 
+test "a gap of days ends a visit at just that length" {
+  (written, gap) = each(("25h", 25h), ("2d", 48h), ("400d", 9600h))
+  expect visits_for(written, [(0h, 0), (gap, 0), (gap * 2 + 1us, 0)]) == [[(0, 1), (2, 2)], []]
+}
+
 test "no fixes make no visits" { expect visits_for("1h", []) == [[], []] }
