@@ -41,6 +41,26 @@ pub fn Circle.contains(self, point: Point) -> Bool {
 pub const coordinate_rule = "a number from -1000000000 to 1000000000, with at most 9 decimal places"
 pub const radius_rule = "a number from 0 to 1000000000, with at most 9 decimal places"
 
-// These refuse a number that they would have to round.
-pub fn parse_coordinate(text: Str) -> Coordinate? { Coordinate.of(try Number.read(text)) }
-pub fn parse_radius(text: Str) -> Radius? { Radius.of(try Number.read(text)) }
+// `Number.read` gives a text's exact value, and refuses one that it would have to round.
+pub spec fn is_written_number(text: Str, number: Number) -> Bool { Number.read(text) == number }
+
+pub fn parse_coordinate(text: Str) -> Coordinate? {
+  claim if result is some(coordinate) { is_written_number(text, coordinate) }
+  claim if Number.read(text) is some(number) and -1_000_000_000 <= number <= 1_000_000_000 {
+    result is not none
+  }
+
+  // Every point of the map can be written, down to the last billionth.
+  claim every coordinate: Coordinate {
+    if text == fixed_point_text(coordinate.units, 9) { result == coordinate }
+  }
+
+  Coordinate.of(try Number.read(text))
+}
+
+pub fn parse_radius(text: Str) -> Radius? {
+  claim if result is some(radius) { is_written_number(text, radius) }
+  claim if Number.read(text) is some(number) and 0 <= number <= 1_000_000_000 { result is not none }
+
+  Radius.of(try Number.read(text))
+}

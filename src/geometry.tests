@@ -36,3 +36,38 @@ test "a number is read exactly or refused" {
 test "a coordinate reads back as it was printed" (coordinate: Coordinate) {
   expect parse_coordinate(coordinate.text()) == coordinate
 }
+
+type Whole = Int where 0 <= it <= 1_000_000_001
+type Billionths = Int where 0 <= it <= 999_999_999
+
+test "each way of writing a number gives its exact value" (
+  is_negative: Bool,
+  whole: Whole,
+  billionths: Billionths,
+) {
+  magnitude = whole * 1_000_000_000 + billionths
+  number = Number.units(if is_negative { -magnitude } else { magnitude })
+  is_on_map = magnitude <= 1_000_000_000_000_000_000
+  sign = if is_negative { "-" } else { "" }
+  fraction = billionths.zero_pad(9)
+  for digits in [
+    "{whole}.{fraction}",
+    "{whole}.{fraction}".without_trailing_zeros(),
+    "00{whole}.{fraction}000000000000",
+    "{magnitude}e-9",
+    "0.{magnitude.zero_pad(19)}E+10",
+  ] {
+    expect parse_coordinate(sign + digits) == if is_on_map { some(number) } else { none }
+    expect parse_radius(sign + digits)
+      == if is_on_map and number >= 0 { some(number) } else { none }
+  }
+}
+
+test "a digit past the ninth place is refused, however far past it is" (
+  coordinate: Coordinate,
+  zeros: u8,
+) {
+  text = coordinate.text() + "0".repeat(zeros) + each("1", "5", "9")
+  expect parse_coordinate(text) is none
+  expect parse_radius(text) is none
+}

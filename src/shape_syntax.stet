@@ -4,7 +4,7 @@
 //   polygon = "(" point { "," point } [ "," ] ")"
 //   point   = "(" x "," y ")"
 import scan { Scanner }
-import ./geometry { Circle, Point }
+import ./geometry { Circle, Point, is_written_number }
 import ./polygon { Clash, Corners, Polygon }
 
 // This has every letter, so that a number with a unit, such as 12m, is refused as a whole.
@@ -35,7 +35,33 @@ pub fn read_value<T: Plain>(edit input: Scanner, expected: Str, parse: fn(Str) -
   parse(input.eat_word(number_bytes)) else fail input.error_at(start, "expected {expected}")
 }
 
+spec fn past_token(input: Scanner, token: Str) -> Scanner {
+  var ahead = input
+  _ = ahead.eat_token(token)
+  ahead
+}
+
+spec fn past_value(input: Scanner) -> Scanner {
+  var ahead = input
+  _ = ahead.skip_to_token()
+  _ = ahead.eat_word(number_bytes)
+  ahead
+}
+
+spec fn at_x(input: Scanner) -> Scanner { past_token(input, "(") }
+spec fn at_y(input: Scanner) -> Scanner { past_token(past_value(at_x(input)), ",") }
+spec fn past_point(input: Scanner) -> Scanner { past_token(past_value(at_y(input)), ")") }
+
+spec fn is_written_point(input: Scanner, point: Point) -> Bool {
+  is_written_number(next_value(at_x(input)), point.x)
+    and is_written_number(next_value(at_y(input)), point.y)
+}
+
 fn read_point(edit input: Scanner) -> Point {
+  claim if succeeds {
+    is_written_point(old input, result) and input == past_point(old input)
+  }
+
   if not input.eat_token("(") { fail input.error("expected a point, such as (120, -4.5)") }
   x = read_value(edit input, geometry.coordinate_rule, geometry.parse_coordinate)
   input.expect_token(",")
@@ -45,6 +71,13 @@ fn read_point(edit input: Scanner) -> Point {
 }
 
 pub fn read_circle(edit input: Scanner) -> Circle {
+  spec at_center = past_token(old input, "(")
+  spec at_radius = past_token(past_point(at_center), ",")
+  claim if succeeds {
+    is_written_point(at_center, result.center)
+      and is_written_number(next_value(at_radius), result.radius)
+  }
+
   input.expect_token("(")
   center = read_point(edit input)
   input.expect_token(",")
