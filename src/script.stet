@@ -30,6 +30,9 @@ pub fn parse(text: Str) -> Script {
     read_gap returned _ and every read_gap(_) returned gap { result.max_gap == gap }
   }
 
+  // A polygon that's rejected stops the whole script.
+  claim if succeeds { read_polygon never failed }
+
   // Some editors begin a file with a byte-order mark.
   var parser = Parser { input: scan.new(text.trim_prefix("\u{feff}"), scan.Comments { line: "#" }) }
   while parser.input.skip_to_token() is not none {
@@ -133,6 +136,8 @@ data Pending { left: RegionId, operator: Operator }
 
 // This keeps its own stack in place of recursion, so parentheses can nest to any depth.
 fn Parser.read_expression(edit self) -> RegionId {
+  claim if succeeds { read_polygon never failed }
+
   var pending: Pending? = none, outside_parentheses = List<Pending?>()
   loop {
     while @input.eat_token("(") { outside_parentheses.push(pending.take()) }
@@ -172,6 +177,19 @@ fn Parser.read_operator(edit self, previous: Operator?) -> Operator? {
 }
 
 fn Parser.read_shape(edit self) -> RegionId {
+  // A shape goes into the atlas just as it was read.
+  claim every read_circle(_) returned circle {
+    succeeds
+      and @atlas.regions == old @atlas.regions + [:circle(circle)]
+      and result == (old @atlas.regions).size
+  }
+
+  claim every read_polygon(_) returned polygon {
+    succeeds
+      and @atlas.regions == old @atlas.regions + [:polygon(polygon)]
+      and result == (old @atlas.regions).size
+  }
+
   word = @read_word()
   if word.text == "circle" { return @atlas.add(:circle(read_circle(edit @input))) }
   if word.text == "polygon" { return @atlas.add(:polygon(read_polygon(edit @input))) }

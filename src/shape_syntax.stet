@@ -4,8 +4,9 @@
 //   polygon = "(" point { "," point } [ "," ] ")"
 //   point   = "(" x "," y ")"
 import scan { Scanner }
+import ./edges { Edge }
 import ./geometry { Circle, Point, is_written_number }
-import ./polygon { Clash, Corners, Polygon }
+import ./polygon { Clash, Corners, Polygon, is_simple }
 
 // This has every letter, so that a number with a unit, such as 12m, is refused as a whole.
 const number_bytes = ascii_set_where(c => c is '0'..='9' | 'a'..='z' | 'A'..='Z' | '+' | '-' | '.')
@@ -90,9 +91,18 @@ pub fn read_circle(edit input: Scanner) -> Circle {
 data WrittenCorner { point: Point, offset: Size }
 
 fn read_corners(edit input: Scanner) -> List<WrittenCorner> {
+  // Each point that's read becomes a corner, in the script's order.
+  claim if succeeds {
+    result.size == read_point.calls.size
+      and every i, corner in result { read_point.calls[i].result == corner.point }
+  }
+
   var corners = List<WrittenCorner>()
   input.expect_token("(")
   while not input.eat_token(")") {
+    invariant corners.size == read_point.calls.size
+      and every i, corner in corners { read_point.calls[i].result == corner.point }
+
     offset = token_start(edit input)
     corners.push(WrittenCorner { point: read_point(edit input), offset })
     if not input.eat_token(",") and input.peek_byte() != ')' {
@@ -100,10 +110,55 @@ fn read_corners(edit input: Scanner) -> List<WrittenCorner> {
     }
   }
 
-  // Mapping software repeats the first corner at the end, and digitizing can repeat any of them.
+  corners
+}
+
+// Joins each corner to the next, and leaves out an edge of no length.
+spec fn path_through(corners: [WrittenCorner]) -> [Edge] {
+  if corners.size < 2 { return [] }
+  earlier = corners[..corners.size - 1]
+  path_through(earlier) + step(earlier[earlier.size - 1].point, corners[corners.size - 1].point)
+}
+
+spec fn step(from: Point, to: Point) -> [Edge] {
+  if from == to { [] } else { [Edge { from, to }] }
+}
+
+// The outline that the script draws: through every corner that it gives, and back to the first.
+spec fn drawn_outline(corners: [WrittenCorner]) -> [Edge] {
+  if corners.size == 0 { return [] }
+  path_through(corners) + step(corners[corners.size - 1].point, corners[0].point)
+}
+
+// Mapping software repeats the first corner at the end, and digitizing can repeat any of them.
+fn without_repeats(take corners: List<WrittenCorner>) -> List<WrittenCorner> {
+  spec drawn = drawn_outline(old corners)
+  claim if result.size < 2 { drawn.size == 0 } else { drawn.size == result.size }
+  claim every i, edge in drawn {
+    edge.from == result[i].point
+      and edge.to == result[if i == result.size - 1 { 0 } else { i + 1 }].point
+  }
+
+  proof dedup_keeps_path(corners)
   corners.dedup_by(corner => corner.point)
   if corners.size > 1 and corners[0].point == corners[corners.size - 1].point { _ = corners.pop() }
   corners
+}
+
+proof fn dedup_keeps_path(corners: [WrittenCorner]) {
+  spec kept = corners.deduped_by(corner => corner.point)
+  spec path = path_through(corners)
+  claim if corners.size > 0 {
+    kept[0] == corners[0]
+      and kept[kept.size - 1].point == corners[corners.size - 1].point
+      and path.size == kept.size - 1
+  }
+
+  claim every i, edge in path {
+    edge.from == kept[i].point and edge.to == kept[i + 1].point and edge.from != edge.to
+  }
+
+  if corners.size > 0 { dedup_keeps_path(corners[..corners.size - 1]) }
 }
 
 fn describe_edge(script: Str, corners: [WrittenCorner], edge: Size) -> Text {
@@ -114,8 +169,18 @@ fn describe_edge(script: Str, corners: [WrittenCorner], edge: Size) -> Text {
 }
 
 pub fn read_polygon(edit input: Scanner) -> Polygon {
+  // The outline that's drawn is the one that's checked, and the one that's used.
+  claim read_corners.calls.size == 1 and if succeeds { read_corners returned _ }
+  claim every read_corners(_) returned given {
+    if drawn_outline(given).size >= 3 and is_simple(drawn_outline(given)) {
+      succeeds and result.edges == drawn_outline(given)
+    } else {
+      fails
+    }
+  }
+
   start = token_start(edit input)
-  written = read_corners(edit input)
+  written = without_repeats(read_corners(edit input))
   corners = Corners.of(written.map(corner => corner.point))
     else fail input.error_at(start, "a polygon needs at least three different corners")
 

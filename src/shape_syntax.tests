@@ -35,6 +35,41 @@ test "repeated corners and a trailing comma don't change a polygon" {
   expect polygon_from(written).edges == polygon_from("((0,0), (4,0), (0,3))").edges
 }
 
+type Repeats = Int where 0 <= it <= 2
+
+test "a polygon has the corners that were written, however often each is repeated" (
+  a: Point,
+  b: Point,
+  c: Point,
+  d: Point,
+  repeats: [Repeats; 5],
+) {
+  corners = [a, b, c, d]
+  if a == b or b == c or c == d or d == a { return }
+
+  var text = "("
+  for i, corner in corners { text.add("{corner}, ".repeat(1 + repeats[i])) }
+  text.add("{a}, ".repeat(repeats[4]) + ")")
+
+  expected = Polygon(copy corners[..]) catch Clash(clash) {
+    message = mistake(() => _ = polygon_from(text))
+    for edge in [clash.first, clash.second] {
+      expect message.contains("the edge from {corners[edge]} to {corners[(edge + 1) % 4]},")
+    }
+
+    return
+  }
+
+  expect polygon_from(text).edges == expected.edges
+}
+
+test "a corner that comes back later isn't a repeat" {
+  figure_eight = "((0,0), (2,2), (4,4), (4,0), (2,2), (0,4))"
+  expect mistake(() => _ = polygon_from(figure_eight)).starts_with("1:1: this polygon crosses")
+  back_to_start = "((0,0), (4,0), (4,4), (0,0), (-4,4), (-4,0))"
+  expect mistake(() => _ = polygon_from(back_to_start)).starts_with("1:1: this polygon crosses")
+}
+
 test "a bad polygon is reported where it goes wrong" {
   too_few = each("()", "((1,1))", "((1,1), (1,1), (1,1))", "((1,1), (2,2), (1,1))")
   expect mistake(() => _ = polygon_from(too_few))
