@@ -2,13 +2,14 @@
 import csv
 import system
 import time
-import ./geometry { Coordinate, Point }
+import ./geometry { Coordinate, Point, is_written_number }
 import ./tracks { Conflict, Fix, Track }
 
 pub data BadLine { line: Int, message: Text }
 
 // The position of each column that we need. A file may have others.
 data Columns { animal: Size, time: Size, x: Size, y: Size, count: Size }
+  where animal < count and time < count and x < count and y < count
 
 pub type Reader {
   rows: csv.LineReader,
@@ -61,7 +62,20 @@ fn Reader.handle(edit self, outcome: csv.LineResult) {
   }
 }
 
+spec fn is_only_column(header: [Text], name: Str, position: Int) -> Bool {
+  0 <= position < header.size
+    and every at, cell in header { (cell.trim().lower_ascii() == name) == (at == position) }
+}
+
 fn read_header(cells: [Text], line: Int) -> Columns {
+  claim if succeeds {
+    result.count == cells.size
+      and is_only_column(cells, "animal", result.animal)
+      and is_only_column(cells, "time", result.time)
+      and is_only_column(cells, "x", result.x)
+      and is_only_column(cells, "y", result.y)
+  }
+
   names = cells.map(cell => cell.trim().lower_ascii())
   Columns {
     animal: find_column(names, "animal", line),
@@ -81,7 +95,33 @@ fn find_column(names: [Text], wanted: Str, line: Int) -> Size {
     else fail BadLine { line, message: "the header has no column called \"{wanted}\"" }
 }
 
+// Whether a row says that this animal was at the fix's place, at the fix's time.
+spec fn says(cells: [Text], columns: Columns, animal: [u8], fix: Fix) -> Bool {
+  cells.size == columns.count
+    and cells[columns.animal].trim() == animal
+    and time.parse(cells[columns.time].trim()) == fix.time
+    and is_written_number(cells[columns.x].trim(), fix.point.x)
+    and is_written_number(cells[columns.y].trim(), fix.point.y)
+}
+
+spec fn is_readable(cells: [Text], columns: Columns) -> Bool {
+  cells.size == columns.count
+    and is_name(cells[columns.animal].trim())
+    and time.is_valid_timestamp(cells[columns.time].trim())
+    and geometry.parse_coordinate(cells[columns.x].trim()) is not none
+    and geometry.parse_coordinate(cells[columns.y].trim()) is not none
+}
+
+fn is_name(text: Str) -> Bool {
+  not text.is_empty() and not text.chars.any(c => c.is_unsafe_to_print())
+}
+
 fn read_row(cells: [Text], columns: Columns, line: Int) -> (Str, Fix) {
+  claim succeeds == is_readable(cells, columns)
+  claim if succeeds {
+    says(cells, columns, result.0, result.1) and result.1.line == line
+  }
+
   if cells.size != columns.count {
     fail BadLine {
       line,
@@ -90,7 +130,7 @@ fn read_row(cells: [Text], columns: Columns, line: Int) -> (Str, Fix) {
   }
 
   animal = cells[columns.animal].trim()
-  if animal.is_empty() or animal.chars.any(c => c.is_unsafe_to_print()) {
+  if not is_name(animal) {
     fail bad_cell(line, "animal", animal, "a name with no control characters")
   }
 

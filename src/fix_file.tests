@@ -1,3 +1,5 @@
+import random
+
 fn read_tracks(text: Str) -> List<Track> {
   var reader = Reader()
   for line in text.lines() { reader.add_line(line) }
@@ -58,4 +60,19 @@ test "a row that can't be read exactly is refused, with its line" {
 test "two places at one time are refused, however the time is written" {
   expect mistake(header + "elk,2026-05-01T07:00:00Z,1,2\nelk,2026-05-01T09:00:00+02:00,1,3")
     == `3: "elk" is at (1, 3), but line 2 has it at (1, 2) at the same time`
+}
+
+test "a row is read exactly, wherever its columns are" (point: Point, seed: u64) {
+  var columns = [
+    ("animal", "elk"),
+    ("time", "2028-03-01T05:00:59.0000019+05:45"),
+    ("x", "{point.x}"),
+    ("y", "{point.y}"),
+    ("xy", "7"),
+  ]
+  var rng = random.new(seed)
+  rng.shuffle(edit columns)
+  names = columns.map(((name, _)) => name).join(",")
+  cells = columns.map(((_, cell)) => cell).join(",")
+  expect summary("{names}\n{cells}") == ["elk 2028-02-29T23:15:59.000001Z {point} line 2"]
 }
