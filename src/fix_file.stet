@@ -3,7 +3,9 @@ import csv
 import system
 import time
 import ./geometry { Coordinate, Point, is_written_number }
-import ./tracks { Conflict, Fix, Track }
+import ./tracks {
+  Conflict, Fix, Sighting, Track, are_in_order, are_tracks_of, has_conflict, is_fix_of,
+}
 
 pub data BadLine { line: Int, message: Text }
 
@@ -15,25 +17,114 @@ pub type Reader {
   rows: csv.LineReader,
   columns: Columns?,  // This is none until the header has been read.
   by_animal: Map<Text, List<Fix>>,
+  pub readonly sightings: ProofOnly<List<Sighting>>,  // What each row so far has said.
+}
+  claim are_grouped(@by_animal, @sightings)
+
+spec fn are_grouped(by_animal: Map<Text, List<Fix>>, sightings: [Sighting]) -> Bool {
+  is_none_made_up = every animal, fixes in by_animal {
+    fixes.size > 0 and every fix in fixes {
+      any sighting in sightings { is_fix_of(sighting, animal, fix) }
+    }
+  }
+
+  is_none_lost = every sighting in sightings {
+    by_animal.get(sighting.animal) is some(fixes)
+      and any fix in fixes { is_fix_of(sighting, sighting.animal, fix) }
+  }
+
+  is_none_made_up and is_none_lost
 }
 
 pub fn Reader.new() -> Reader {
+  claim result.columns is none and result.sightings.size == 0
+
   var rows = csv.line_reader(',')
   rows.max_row_bytes = system.no_limit
-  Reader { rows, columns: none, by_animal: Map() }
+  Reader { rows, columns: none, by_animal: Map(), sightings: proof_only([]) }
 }
 
-pub fn Reader.add_line(edit self, line: [u8]) { @handle(@rows.add_line(line)) }
+pub fn Reader.add_line(edit self, line: [u8]) {
+  // A row is taken or refused for what it says itself, whichever rows came before it.
+  claim csv.LineReader.add_line.calls.size == 1
+  claim if csv.LineReader.add_line returned :invalid(_) { fails }
+  claim if csv.LineReader.add_line returned :need_input { succeeds }
+  claim if old @columns is some(columns) and csv.LineReader.add_line returned :row {
+    succeeds == is_readable(@rows.row, columns)
+      and if succeeds {
+        @sightings.last() is some(added)
+          and says(@rows.row, columns, added)
+          and @sightings == old @sightings + [added]
+      }
+  } else {
+    @sightings == old @sightings
+  }
+
+  // The first row is the header, and it names the columns for good.
+  claim if old @columns is none and csv.LineReader.add_line returned :row and succeeds {
+    @columns is some(columns) and are_columns_of(columns, @rows.row)
+  } else {
+    @columns == old @columns
+  }
+
+  match @rows.add_line(line) {
+    :need_input => {}
+    :invalid(kind) => fail bad_csv(@rows, kind)
+    :row => if @columns is some(columns) {
+      (animal, fix) = read_row(@rows.row, columns, @rows.line)
+      @by_animal.get_or_insert(animal, []).push(fix)
+      @sightings = proof_only(@sightings + [Sighting { animal, time: fix.time, point: fix.point }])
+    } else {
+      @columns = read_header(@rows.row, @rows.line)
+    }
+  }
+}
 
 // Returns the tracks in order of the animals' names.
 pub fn Reader.finish(take self) -> List<Track> {
-  @handle(@rows.end())
+  claim if succeeds { are_tracks_of(result, old @sightings) }
+  claim succeeds
+    == (old @columns is not none
+      and csv.LineReader.end returned :need_input
+      and not has_conflict(old @sightings))
+
+  match @rows.end() {
+    :need_input => {}
+    :invalid(kind) => fail bad_csv(@rows, kind)
+    :row => panic("a row is ready as soon as its last line has been added")
+  }
+
   if @columns is none {
     fail BadLine { line: 1, message: "expected a header, such as: animal,time,x,y" }
   }
 
+  into_tracks(@by_animal)
+}
+
+fn into_tracks(by_animal: Map<Text, List<Fix>>) -> List<Track> {
+  claim if succeeds { are_in_order(result) }
+  claim if succeeds {
+    every track in result {
+      by_animal.get(track.animal) is some(fixes) and is_track_of(track, fixes)
+    }
+  }
+
+  claim if succeeds {
+    every animal, _ in by_animal {
+      any track in result { track.animal == animal }
+    }
+  }
+
+  claim if fails {
+    any _, fixes in by_animal {
+      any a in fixes {
+        any b in fixes { a.time == b.time and a.point != b.point }
+      }
+    }
+  }
+
   var all = List<Track>()
-  for animal, fixes in @by_animal {
+  for animal, fixes in by_animal {
     all.push(Track(animal, fixes) catch Conflict(conflict) {
       fail describe_conflict(animal, conflict)
     })
@@ -43,23 +134,28 @@ pub fn Reader.finish(take self) -> List<Track> {
   all
 }
 
+spec fn is_track_of(track: Track, fixes: [Fix]) -> Bool {
+  (every kept in track.fixes { fixes.has(kept) }) and every fix in fixes {
+    any kept in track.fixes { kept.time == fix.time and kept.point == fix.point }
+  }
+}
+
+fn bad_csv(rows: csv.LineReader, kind: csv.ErrorKind) -> BadLine {
+  BadLine { line: rows.error_line(), message: "{kind.message()}" }
+}
+
 fn describe_conflict(animal: Str, conflict: Conflict) -> BadLine {
   Conflict { first, second } = conflict
   message = "\"{animal}\" is at {second.point}, but line {first.line} has it at {first.point} at the same time"
   BadLine { line: second.line, message }
 }
 
-fn Reader.handle(edit self, outcome: csv.LineResult) {
-  match outcome {
-    :need_input => {}
-    :invalid(kind) => fail BadLine { line: @rows.error_line(), message: "{kind.message()}" }
-    :row => if @columns is some(columns) {
-      (animal, fix) = read_row(@rows.row, columns, @rows.line)
-      @by_animal.get_or_insert(animal, []).push(fix)
-    } else {
-      @columns = read_header(@rows.row, @rows.line)
-    }
-  }
+spec fn are_columns_of(columns: Columns, header: [Text]) -> Bool {
+  columns.count == header.size
+    and is_only_column(header, "animal", columns.animal)
+    and is_only_column(header, "time", columns.time)
+    and is_only_column(header, "x", columns.x)
+    and is_only_column(header, "y", columns.y)
 }
 
 spec fn is_only_column(header: [Text], name: Str, position: Int) -> Bool {
@@ -68,13 +164,7 @@ spec fn is_only_column(header: [Text], name: Str, position: Int) -> Bool {
 }
 
 fn read_header(cells: [Text], line: Int) -> Columns {
-  claim if succeeds {
-    result.count == cells.size
-      and is_only_column(cells, "animal", result.animal)
-      and is_only_column(cells, "time", result.time)
-      and is_only_column(cells, "x", result.x)
-      and is_only_column(cells, "y", result.y)
-  }
+  claim if succeeds { are_columns_of(result, cells) }
 
   names = cells.map(cell => cell.trim().lower_ascii())
   Columns {
@@ -95,13 +185,12 @@ fn find_column(names: [Text], wanted: Str, line: Int) -> Size {
     else fail BadLine { line, message: "the header has no column called \"{wanted}\"" }
 }
 
-// Whether a row says that this animal was at the fix's place, at the fix's time.
-spec fn says(cells: [Text], columns: Columns, animal: [u8], fix: Fix) -> Bool {
+spec fn says(cells: [Text], columns: Columns, sighting: Sighting) -> Bool {
   cells.size == columns.count
-    and cells[columns.animal].trim() == animal
-    and time.parse(cells[columns.time].trim()) == fix.time
-    and is_written_number(cells[columns.x].trim(), fix.point.x)
-    and is_written_number(cells[columns.y].trim(), fix.point.y)
+    and cells[columns.animal].trim() == sighting.animal
+    and time.parse(cells[columns.time].trim()) == sighting.time
+    and is_written_number(cells[columns.x].trim(), sighting.point.x)
+    and is_written_number(cells[columns.y].trim(), sighting.point.y)
 }
 
 spec fn is_readable(cells: [Text], columns: Columns) -> Bool {
@@ -119,7 +208,8 @@ fn is_name(text: Str) -> Bool {
 fn read_row(cells: [Text], columns: Columns, line: Int) -> (Str, Fix) {
   claim succeeds == is_readable(cells, columns)
   claim if succeeds {
-    says(cells, columns, result.0, result.1) and result.1.line == line
+    (animal, fix) = result
+    says(cells, columns, Sighting { animal, time: fix.time, point: fix.point }) and fix.line == line
   }
 
   if cells.size != columns.count {

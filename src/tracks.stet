@@ -41,3 +41,42 @@ pub fn Track.new(animal: Str, fixes: [Fix]) -> Track {
 
   Track { animal, fixes: distinct }
 }
+
+// What one row of a file says. It doesn't depend on where the row is.
+pub data Sighting { animal: Text, time: Moment, point: Point }
+
+pub spec fn is_fix_of(sighting: Sighting, animal: [u8], fix: Fix) -> Bool {
+  sighting.animal == animal and sighting.time == fix.time and sighting.point == fix.point
+}
+
+pub spec fn are_in_order(tracks: [Track]) -> Bool {
+  every later in 0..tracks.size {
+    every earlier in 0..later { tracks[earlier].animal < tracks[later].animal }
+  }
+}
+
+// Whether each sighting is in its own animal's one track, and the tracks hold nothing else.
+pub spec fn are_tracks_of(tracks: [Track], sightings: [Sighting]) -> Bool {
+  is_none_made_up = every track in tracks {
+    track.fixes.size > 0 and every fix in track.fixes {
+      any sighting in sightings { is_fix_of(sighting, track.animal, fix) }
+    }
+  }
+
+  is_none_lost = every sighting in sightings {
+    any track in tracks {
+      any fix in track.fixes { is_fix_of(sighting, track.animal, fix) }
+    }
+  }
+
+  are_in_order(tracks) and is_none_made_up and is_none_lost
+}
+
+// Whether some animal is in two places at once.
+pub spec fn has_conflict(sightings: [Sighting]) -> Bool {
+  any a in sightings {
+    any b in sightings {
+      a.animal == b.animal and a.time == b.time and a.point != b.point
+    }
+  }
+}
