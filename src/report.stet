@@ -2,18 +2,61 @@
 import csv
 import time
 import unicode
-import ./script { Script }
-import ./tracks { Track }
-import ./visits { visits_by_zone }
+import ./regions { is_in_region }
+import ./script { Script, Zone }
+import ./tracks { Fix, Track }
+import ./visits { Visit, presence, visits_by_zone, visits_to }
+
+part report_proofs
 
 pub data Row { animal: Text, zone: Text, first: Moment, last: Moment, fixes: Int }
 
+spec fn row_for(track: Track, zone: Zone, visit: Visit) -> Row {
+  require visit.first <= visit.last < track.fixes.size
+
+  Row {
+    animal: track.animal,
+    zone: zone.name,
+    first: track.fixes[visit.first].time,
+    last: track.fixes[visit.last].time,
+    fixes: visit.last - visit.first + 1,
+  }
+}
+
+spec fn rows_for_zone(script: Script, track: Track, zone: Int) -> [Row] {
+  require 0 <= zone < script.zones.size
+
+  visits_to(script, zone, track).map(visit => row_for(track, script.zones[zone], visit))
+}
+
+// The rows for the script's first `zones` zones.
+spec fn rows_for_track(script: Script, track: Track, zones: Int) -> [Row] {
+  require zones <= script.zones.size
+
+  range_list(0, zones).flat_map(zone => rows_for_zone(script, track, zone))
+}
+
+pub spec fn rows_for(script: Script, tracks: [Track]) -> [Row] {
+  tracks.flat_map(track => rows_for_track(script, track, script.zones.size))
+}
+
 // The rows are in the order of the tracks, then of the script's zones, and then of time.
 pub fn rows(script: Script, tracks: [Track]) -> List<Row> {
+  claim result == rows_for(script, tracks)
+
   var found = List<Row>()
-  for track in tracks {
+  for done, track in tracks {
+    invariant found == rows_for(script, tracks[..done])
+
     for zone, zone_visits in visits_by_zone(script, track) {
-      for visit in zone_visits {
+      invariant found == rows_for(script, tracks[..done]) + rows_for_track(script, track, zone)
+
+      for at, visit in zone_visits {
+        invariant found
+          == rows_for(script, tracks[..done])
+            + rows_for_track(script, track, zone)
+            + rows_for_zone(script, track, zone)[..at]
+
         found.push(Row {
           animal: track.animal,
           zone: script.zones[zone].name,

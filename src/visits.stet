@@ -47,15 +47,35 @@ pub spec fn are_the_visits(
   is_each_unbroken and is_each_whole and are_in_order and is_none_missing
 }
 
+// The visits that the first `count` fixes make, for claims that have to name them.
+pub spec fn visits_among(fixes: [Fix], inside: [Bool], max_gap: Duration, count: Int) -> [Visit] {
+  decreases count
+  claim if 0 <= count <= fixes.size and fixes.size == inside.size <= Size.max_items() {
+    are_the_visits(result, fixes, inside, max_gap, count)
+  }
+
+  if not (0 < count <= inside.size <= Size.max_items()) { return [] }
+  at = count - 1
+  earlier = visits_among(fixes, inside, max_gap, at)
+  if not inside[at] { return earlier }
+  if continues(fixes, inside, max_gap, at) and earlier.last() is some(latest) {
+    earlier.with_item_at(earlier.size - 1, Visit { first: latest.first, last: at })
+  } else {
+    earlier + [Visit { first: at, last: at }]
+  }
+}
+
 // `inside` says, for each fix, whether it's in the zone.
 fn group_into_visits(fixes: [Fix], inside: [Bool], max_gap: Duration) -> List<Visit> {
   require inside.size == fixes.size
   claim are_the_visits(result, fixes, inside, max_gap, fixes.size)
+  claim result == visits_among(fixes, inside, max_gap, fixes.size)
 
   var visits = List<Visit>()
   for at, fix in fixes {
     // These are the visits so far, so if the previous fix is inside, it's the last visit's end.
     invariant are_the_visits(visits, fixes, inside, max_gap, at)
+    invariant visits == visits_among(fixes, inside, max_gap, at)
 
     if not inside[at] { continue }
     if at > 0 and inside[at - 1] and fix.time - fixes[at - 1].time <= max_gap {
@@ -86,6 +106,10 @@ fn presence_by_zone(script: Script, track: Track) -> List<List<Bool>> {
   by_zone
 }
 
+pub spec fn visits_to(script: Script, zone: Int, track: Track) -> [Visit] {
+  visits_among(track.fixes, presence(script, zone, track), script.max_gap, track.fixes.size)
+}
+
 // Returns a list of visits for each of the script's zones.
 pub fn visits_by_zone(script: Script, track: Track) -> List<List<Visit>> {
   claim result.size == script.zones.size
@@ -98,6 +122,8 @@ pub fn visits_by_zone(script: Script, track: Track) -> List<List<Visit>> {
       track.fixes.size,
     )
   }
+
+  claim every zone, visits in result { visits == visits_to(script, zone, track) }
 
   presence_by_zone(script, track)
     .map(inside => group_into_visits(track.fixes, inside, script.max_gap))
