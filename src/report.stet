@@ -4,10 +4,10 @@ import time
 import unicode
 import ./regions { is_in_region }
 import ./script { Script, Zone }
-import ./tracks { Fix, Track }
-import ./visits { Visit, presence, visits_by_zone, visits_to }
+import ./tracks { Fix, Sighting, Track, are_tracks_of, has_conflict, is_fix_of, times_rise }
+import ./visits { Visit, presence, visits_among, visits_by_zone, visits_to }
 
-part report_proofs
+part report_proofs, order_proofs
 
 pub data Row { animal: Text, zone: Text, first: Moment, last: Moment, fixes: Int }
 

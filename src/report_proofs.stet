@@ -49,9 +49,3 @@ pub proof fn fix_inside_is_in_one_row(script: Script, track: Track, zone: Size, 
   times_rise(track)
   prove presence(script, zone, track)[at]
 }
-
-proof fn times_rise(track: Track) {
-  claim every later in 0..track.fixes.size {
-    every earlier in 0..later { track.fixes[earlier].time < track.fixes[later].time }
-  }
-}

@@ -7,6 +7,12 @@ pub data Fix { time: Moment, point: Point, line: Int }
 pub type Track { pub readonly animal: Text, pub readonly fixes: List<Fix> }
   claim every i in 1..@fixes.size { @fixes[i - 1].time < @fixes[i].time }
 
+pub proof fn times_rise(track: Track) {
+  claim every later in 0..track.fixes.size {
+    every earlier in 0..later { track.fixes[earlier].time < track.fixes[later].time }
+  }
+}
+
 // Two fixes that put an animal in different places at once.
 pub data Conflict { first: Fix, second: Fix }
 
