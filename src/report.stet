@@ -72,9 +72,47 @@ pub fn rows(script: Script, tracks: [Track]) -> List<Row> {
 }
 
 // Unlike a Moment, a Timestamp prints with no fraction when it's a whole second.
-fn utc(moment: Moment) -> Text { time.Timestamp.of(moment).text() }
+fn utc(moment: Moment) -> Text {
+  claim shows_time(result, moment)
+
+  spec (seconds, nanoseconds) = time.seconds_and_nanos(moment)
+  proof time.fraction_digits_give_nanos(nanoseconds)
+  proof time.timestamp_round_trip(
+    seconds,
+    time.without_trailing_zeros(zero_padded(nanoseconds, 9)),
+    0,
+  )
+  time.Timestamp.of(moment).text()
+}
+
+// The cell reads back as that time, if it's in the years 0 to 9999, as every fix's is.
+spec fn shows_time(cell: [u8], moment: Moment) -> Bool {
+  (seconds, nanoseconds) = time.seconds_and_nanos(moment)
+  time.parsed_timestamp(cell) is some((s, n, _)) and s == seconds and n == nanoseconds
+}
+
+// Whether these are a row's cells, given how its duration is written.
+spec fn shows_row(cells: [Text], row: Row, duration: [u8]) -> Bool {
+  cells.size == 6
+    and cells[0] == row.animal
+    and cells[1] == row.zone
+    and shows_time(cells[2], row.first)
+    and shows_time(cells[3], row.last)
+    and cells[4] == duration
+    and cells[5] == signed_decimal(row.fixes)
+}
+
+spec fn microseconds(row: Row) -> Int { row.last.micros() - row.first.micros() }
 
 pub fn as_table(report: [Row]) -> Text {
+  // Below the heading, there's a line for each row.
+  claim last unicode.format_table(lines, _) returned text
+    and result == text
+    and lines.size == report.size + 1
+    and every i, row in report {
+      shows_row(lines[i + 1], row, time.duration_text(1000 * microseconds(row)))
+    }
+
   var lines: List<List<Text>> = [["animal", "zone", "first", "last", "duration", "fixes"]]
   for row in report {
     duration = time.format_duration(row.last - row.first)
@@ -87,6 +125,19 @@ pub fn as_table(report: [Row]) -> Text {
 type Seconds = Decimal(6)
 
 pub fn as_csv(report: [Row]) -> Text {
+  // Below the heading, there's a line for each row.
+  claim csv.Writer.write_row.calls.size == report.size + 1
+  claim before csv.Writer.write_row(_, cells) {
+    line = csv.Writer.write_row.calls.size
+    line == 0
+      or (report.get(line - 1) is some(row)
+        and shows_row(cells, row, Seconds.units(microseconds(row)).text().without_trailing_zeros()))
+  }
+
+  claim last csv.Writer.take_text(_) returned text
+    and result == text
+    and csv.Writer.take_text.calls.size == 1
+
   // This marks a name that a spreadsheet would run as a formula.
   var writer = csv.Writer.for_people(',', line_ending: :lf)
   writer.write_row(["animal", "zone", "first", "last", "seconds", "fixes"])

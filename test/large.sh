@@ -34,6 +34,11 @@ saw 0.1 > zones
 "$PROGRAM" --csv zones fixes > out
 cmp expected out
 
+# The table has the same visits.
+"$PROGRAM" zones fixes > out
+sed 's/,seconds,/,duration,/; s/,29940,/,8h19m0s,/; s/,29880,/,8h18m0s,/' expected > expected_cells
+tr -s ' ' , < out | cmp expected_cells -
+
 # One notch that cuts a billionth through the spine is found.
 saw -0.000000001 > zones
 code=0
