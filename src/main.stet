@@ -8,7 +8,7 @@ import system
 import ./fix_file
 import ./report
 import ./script
-import ./tracks { Track }
+import ./tracks { Track, are_tracks_of }
 
 // Prints each animal's visits to the zones of a script.
 data Options {
@@ -19,12 +19,37 @@ data Options {
 
 Options is cli.Cli { script as "SCRIPT", fixes as "FIXES" }
 
-fn read_script(file: cli.File) -> script.Script { script.parse(io.read_text(file.path())) }
+fn read_script(file: cli.File) -> script.Script {
+  claim if succeeds {
+    any io.read_text(path, _) returned text {
+      path == file.path()
+        and last script.parse(source) returned zones
+        and source == text
+        and identical(zones, result)
+    }
+  }
+
+  script.parse(io.read_text(file.path()))
+}
 
 fn read_tracks(file: cli.FileOrDash) -> List<Track> {
+  // No line that's refused is passed over, and the tracks hold every row that was read.
+  claim if succeeds { fix_file.Reader.add_line never failed }
+  claim if succeeds {
+    last fix_file.Reader.finish(finished) returned _ and are_tracks_of(result, finished.sightings)
+  }
+
   var reader = fix_file.Reader()
   io.reader_or_stdin(file.path()).each_line(line => reader.add_line(line))
   reader.finish()
+}
+
+spec fn is_laid_out(text: [u8], rows: [report.Row], is_csv: Bool) -> Bool {
+  if is_csv {
+    last report.as_csv(shown) returned written and shown == rows and written == text
+  } else {
+    last report.as_table(shown) returned written and shown == rows and written == text
+  }
 }
 
 fn make_report(options: Options) -> Text {
@@ -33,12 +58,30 @@ fn make_report(options: Options) -> Text {
   claim never uses Stdin except [read_tracks]
   claim never uses files except [read_script, read_tracks]
 
+  // The report is made from those two files, in the layout that was asked for.
+  claim if succeeds {
+    last read_script(options.script) returned script_read
+      and last read_tracks(options.fixes) returned tracks_read
+      and is_laid_out(result, report.rows_for(script_read, tracks_read), options.csv)
+  }
+
   zones = read_script(options.script)
   rows = report.rows(zones, read_tracks(options.fixes))
   if options.csv { report.as_csv(rows) } else { report.as_table(rows) }
 }
 
 fn main() -> u8 {
+  claim before make_report(used) {
+    last cli.read<Options>(_, _, _, _, _) returned given and used == given
+  }
+
+  // The report is printed whole, with nothing else, unless the exit code says otherwise.
+  claim if result == 0 and make_report called {
+    last make_report(_) returned text and io.printed() == text
+  }
+
+  claim if make_report failed _ { result != 0 and io.printed() == "" }
+
   options = cli.read<Options>("geofence") catch e { return cli.report(e) }
   output = make_report(options) catch failure {
     return match failure {
