@@ -1,6 +1,7 @@
 // These tests run the real main on a simulated machine.
 import tasks
 import server/scenarios { CommandResult, run_command, start_command, write_file }
+import ./model { Survey }
 
 const example_script: [u8] = embed "../examples/meadow.zones"
 const example_fixes: [u8] = embed "../examples/fixes.csv"
@@ -85,6 +86,16 @@ test "visits from a microsecond to 10,000 years long are printed in full" with s
     write_file("den", "max_gap = 3000000d  zone den = circle((0, 0), 1)")
     expect run_command("den -", input: input) == CommandResult { stdout: as_table }
     expect run_command("--csv den -", input: input) == CommandResult { stdout: as_csv }
+  })
+}
+
+test "the command prints what the model does" (survey: Survey) with scenarios {
+  with_tool(() => {
+    write_file("zones", survey.script())
+    write_file("fixes", survey.fixes(is_reversed: false))
+    expect run_command("zones fixes") == CommandResult { stdout: survey.expected_table() }
+    expect run_command("--csv zones -", input: survey.fixes(is_reversed: true))
+      == CommandResult { stdout: survey.expected_csv() }
   })
 }
 
