@@ -45,8 +45,10 @@ pub fn Reader.new() -> Reader {
 }
 
 pub fn Reader.add_line(edit self, line: [u8]) {
-  // A row is taken or refused for what it says itself, whichever rows came before it.
   claim csv.LineReader.add_line.calls.size == 1
+  claim before csv.LineReader.add_line(_, passed) { passed == line }
+
+  // A row is taken or refused for what it says itself, whichever rows came before it.
   claim if csv.LineReader.add_line returned :invalid(_) { fails }
   claim if csv.LineReader.add_line returned :need_input { succeeds }
   claim if old @columns is some(columns) and csv.LineReader.add_line returned :row {
