@@ -1,6 +1,7 @@
 // Proves that the order of a file's rows doesn't change the report, and nor does repeating one.
 part of report
 
+// Two files have the same rows, in any order and any number of times.
 spec fn say_the_same(a: [Sighting], b: [Sighting]) -> Bool {
   (every sighting in a { b.has(sighting) }) and every sighting in b { a.has(sighting) }
 }
@@ -20,15 +21,12 @@ pub proof fn order_changes_no_report(
   require say_the_same(a, b), are_tracks_of(a_tracks, a), are_tracks_of(b_tracks, b)
   claim rows_for(script, a_tracks) == rows_for(script, b_tracks)
 
-  prove are_tracks_of(b_tracks, a)
-
+  // Animals and times are both in strict order, so each can be listed in only one way.
   same_animals(a, a_tracks, b_tracks)
   prove every i in 0..a_tracks.size {
     rows_for_track(script, a_tracks[i], script.zones.size)
       == rows_for_track(script, b_tracks[i], script.zones.size)
   } by {
-    has_fixes_of_twin(a, a_tracks, b_tracks, i)
-    has_fixes_of_twin(a, b_tracks, a_tracks, i)
     same_fixes(a_tracks[i], b_tracks[i])
     same_rows(script, a_tracks[i], b_tracks[i], script.zones.size)
   }
@@ -45,20 +43,7 @@ proof fn same_animals(sightings: [Sighting], a: [Track], b: [Track]) {
   require are_tracks_of(a, sightings), are_tracks_of(b, sightings)
   claim a.size == b.size and every i in 0..a.size { a[i].animal == b[i].animal }
 
-  has_animals_of(sightings, a, b)
-  has_animals_of(sightings, b, a)
   same_members_sorted(a.map(track => track.animal), b.map(track => track.animal), (x, y) => x < y)
-}
-
-proof fn has_animals_of(sightings: [Sighting], a: [Track], b: [Track]) {
-  require are_tracks_of(a, sightings), are_tracks_of(b, sightings)
-  claim every track in a {
-    any other in b { other.animal == track.animal }
-  }
-
-  prove every track in a {
-    any sighting in sightings { is_fix_of(sighting, track.animal, track.fixes[0]) }
-  }
 }
 
 // Two fixes may differ in their lines, and nothing else.
@@ -74,18 +59,10 @@ spec fn are_all_alike(a: [Fix], b: [Fix]) -> Bool {
   a.size == b.size and every i in 0..a.size { are_alike(a[i], b[i]) }
 }
 
-proof fn has_fixes_of_twin(sightings: [Sighting], a: [Track], b: [Track], i: Int) {
-  require are_tracks_of(a, sightings), are_tracks_of(b, sightings)
-  require 0 <= i < a.size, i < b.size, a[i].animal == b[i].animal
-  claim has_fixes_of(a[i], b[i])
-}
-
 proof fn same_fixes(a: Track, b: Track) {
   require has_fixes_of(a, b), has_fixes_of(b, a)
   claim are_all_alike(a.fixes, b.fixes)
 
-  times_rise(a)
-  times_rise(b)
   same_members_sorted(a.fixes.map(fix => fix.time), b.fixes.map(fix => fix.time), (x, y) => x < y)
 }
 
@@ -105,11 +82,4 @@ proof fn same_rows(script: Script, a: Track, b: Track, zones: Int) {
     same_visits(a.fixes, b.fixes, presence(script, zone, a), script.max_gap, a.fixes.size)
     prove visits_to(script, zone, a) == visits_to(script, zone, b)
   }
-
-  flat_map_same(
-    range_list(0, zones),
-    zone => rows_for_zone(script, a, zone),
-    range_list(0, zones),
-    zone => rows_for_zone(script, b, zone),
-  )
 }

@@ -88,6 +88,7 @@ fn find_clash(edges: [Edge], stretches: [Bounds]) -> Clash? {
   }
 
   for second in 0..edges.size {
+    // No two of the earlier edges clash.
     invariant every done in 0..second {
       every first in 0..done { not edges_clash(edges, first, done) }
     }

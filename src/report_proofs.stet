@@ -29,6 +29,8 @@ pub proof fn row_is_true(script: Script, track: Track, zone: Size, row: Row) {
   if visits.first_where(each => row_for(track, script.zones[zone], each) == row) is some(visit) {
     times_rise(track)
     prove every at, fix in track.fixes { is_during(fix, row) == (visit.first <= at <= visit.last) }
+
+    // Count the fixes before the visit, in it, and after it.
     prove track.fixes[..visit.first].count(fix => is_during(fix, row)) == 0
     prove track.fixes[visit.first..visit.last + 1].count(fix => is_during(fix, row)) == row.fixes
     prove track.fixes[visit.last + 1..].count(fix => is_during(fix, row)) == 0

@@ -36,6 +36,7 @@ pub fn read_value<T: Plain>(edit input: Scanner, expected: Str, parse: fn(Str) -
   parse(input.eat_word(number_bytes)) else fail input.error_at(start, "expected {expected}")
 }
 
+// These say where each part of a shape is written, by reading ahead on a copy of the input.
 spec fn past_token(input: Scanner, token: Str) -> Scanner {
   var ahead = input
   _ = ahead.eat_token(token)
@@ -100,9 +101,6 @@ fn read_corners(edit input: Scanner) -> List<WrittenCorner> {
   var corners = List<WrittenCorner>()
   input.expect_token("(")
   while not input.eat_token(")") {
-    invariant corners.size == read_point.calls.size
-      and every i, corner in corners { read_point.calls[i].result == corner.point }
-
     offset = token_start(edit input)
     corners.push(WrittenCorner { point: read_point(edit input), offset })
     if not input.eat_token(",") and input.peek_byte() != ')' {
@@ -132,6 +130,7 @@ spec fn drawn_outline(corners: [WrittenCorner]) -> [Edge] {
 
 // Mapping software repeats the first corner at the end, and digitizing can repeat any of them.
 fn without_repeats(take corners: List<WrittenCorner>) -> List<WrittenCorner> {
+  // Joining up the corners that are left gives just the outline that was drawn.
   spec drawn = drawn_outline(old corners)
   claim if result.size < 2 { drawn.size == 0 } else { drawn.size == result.size }
   claim every i, edge in drawn {

@@ -75,7 +75,6 @@ fn group_into_visits(fixes: [Fix], inside: [Bool], max_gap: Duration) -> List<Vi
   for at, fix in fixes {
     // These are the visits so far, so if the previous fix is inside, it's the last visit's end.
     invariant are_the_visits(visits, fixes, inside, max_gap, at)
-    invariant visits == visits_among(fixes, inside, max_gap, at)
 
     if not inside[at] { continue }
     if at > 0 and inside[at - 1] and fix.time - fixes[at - 1].time <= max_gap {
