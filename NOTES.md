@@ -24,6 +24,8 @@
 
 ## Other rules that a user would notice
 - A silence of exactly `max_gap` doesn't end a visit. `max_gap` may be zero, but not negative.
+- `max_gap` may have a fraction, as in `1.5d`, and is rounded down to the microsecond. A day is 24
+  hours. Its units go from largest to smallest, and months are refused.
 - A visit runs from its first fix to its last, so one with a single fix lasts `0s`.
 - An animal has no row for a zone that it never visits. With no visits at all, only the heading is
   printed, and the exit code is 0.
@@ -37,5 +39,6 @@
   row has as many cells as the header.
 - Animals' names are compared and sorted byte by byte, so `Elk` and `elk` are two animals. A name
   can't be empty or hold control characters.
-- Times are read to the microsecond, and finer digits are dropped.
+- Times are read to the microsecond, and finer digits are dropped. A leap second counts as the next
+  second.
 - In `--csv`, a name that a spreadsheet would run as a formula gets a `'` in front.

@@ -70,19 +70,54 @@ Five million fixes against a polygon of 10,000 corners take about 6 seconds and 
 
 ## What's proved, and what's tested
 
-These are proved, for all inputs:
+Each point below is proved for all inputs, and then says where its proof stops. The proofs are about
+runs that finish: that the program doesn't crash on damaged input is only tested.
+
+**The script**
+- A coordinate or a radius has exactly the value that Stet's decimal reader gives its text, or is
+  refused, and none that's in range is refused. That reader's rule is never to round. What it makes
+  of each spelling, such as `5e+05`, is tested here.
+- A point has its written `x` and `y`, and a circle its written center and radius.
+- The outline that's checked and used is the one through the corners that were read, in their order,
+  less only the edges of no length. Stepping over the commas between corners is only tested.
+- That outline makes a polygon just when it has three or more edges and no two meet, apart from
+  neighbors at their shared corner. Otherwise the two edges that are picked out really do meet.
+  Naming them in the message is only tested.
+- A rejected polygon stops the script, and the fixes aren't read until the script has been accepted.
+- `max_gap` is the length that's written, rounded down to the microsecond. Which spellings of it are
+  accepted is only tested.
+- Telling statements apart, looking up names, and grouping operators and parentheses are only tested.
+
+**The zones**
 - Whether a point is in a circle or a polygon is worked out with no rounding or overflow, and a point
   on the boundary is inside. Off the boundary, a polygon follows the even-odd rule.
 - Union, intersection and subtraction have their exact meaning at any depth. A point on the edge of a
   subtracted shape is outside the result.
-- A list of three or more corners makes a polygon just when no two of its edges meet, apart from
-  neighbors at their shared corner. Otherwise the two edges that are picked out really do meet.
-- The fixes aren't read until the script has been accepted.
-- Putting an animal's fixes in order loses none, apart from exact repeats, and makes none up.
+
+**The fixes**
+- A row's animal, time and position come from the columns that the header names. A row is accepted
+  just when those can be read, and one that's refused stops the run.
+- Each row reaches its own animal's track, in order of time. None is lost, apart from exact repeats,
+  and none is made up. Rows that can all be read are refused just when an animal is in two places at
+  once.
+- Putting the rows in another order, or repeating one, changes neither the report's rows nor whether
+  there's a report. Which mistake is named may change.
+- These start from the rows of cells that Stet's CSV reader gives. That every line of the file gets
+  to it, that it splits them rightly and that a good header is accepted are only tested.
+
+**The report**
 - An animal's visits to a zone are its unbroken runs of fixes inside it, cut just where a silence is
   longer than `max_gap`. Each fix that's inside is in exactly one visit.
+- There's one row for each visit, in the order given above, with its animal, its zone, its first and
+  last times and its count. Between those times, the animal is never seen outside the zone, and is
+  never silent for longer than `max_gap`.
+- The table and the CSV are each given those values, and the exact duration, as the row's cells. The
+  headings, padding, quoting and dropping of zeros from the CSV's seconds are only tested.
+- Once the arguments are accepted, exit code 0 means that the output is that report and nothing else,
+  in the layout that was asked for. If the script or the fixes are refused, no report is printed and
+  the code isn't 0. Which code it is, and the messages with their lines and columns, are only tested.
 
-These are only tested: reading the script, the numbers, the times and the CSV; grouping the rows by
-animal; the lines and columns in messages; and turning visits into the printed report. One test
-compares whole reports with a slow model, on generated scripts and unsorted fixes. Another checks
-the even-odd rule against the angle that an outline turns through.
+The main test compares the table and the CSV with a slow model, `src/model.tests`, both directly and
+through the command. It generates convex and concave shapes, anywhere on the map, and unsorted fixes
+from a microsecond to months apart, in several offsets from UTC. Another test checks the even-odd
+rule against the angle that an outline turns through, and `test/large.sh` runs a million fixes.
