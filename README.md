@@ -75,8 +75,8 @@ runs that finish: that the program doesn't crash on damaged input is only tested
 
 **The script**
 - A coordinate or a radius has exactly the value that Stet's decimal reader gives its text, or is
-  refused, and none that's in range is refused. That reader's rule is never to round. What it makes
-  of each spelling, such as `5e+05`, is tested here.
+  refused. It's refused only if it's out of range or that reader refuses it, as it does any number
+  that it would have to round. What it makes of each spelling, such as `5e+05`, is only tested here.
 - A point has its written `x` and `y`, and a circle its written center and radius.
 - The outline that's checked and used is the one through the corners that were read, in their order,
   less only the edges of no length. Stepping over the commas between corners is only tested.
@@ -96,7 +96,8 @@ runs that finish: that the program doesn't crash on damaged input is only tested
 
 **The fixes**
 - A row's animal, time and position come from the columns that the header names. A row is accepted
-  just when those can be read, and one that's refused stops the run.
+  just when it has as many cells as the header and those can be read, and one that's refused stops
+  the run. Which names are allowed is only tested.
 - Each row reaches its own animal's track, in order of time. None is lost, apart from exact repeats,
   and none is made up. Rows that can all be read are refused just when an animal is in two places at
   once.

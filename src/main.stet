@@ -71,12 +71,13 @@ fn make_report(options: Options) -> Text {
 }
 
 fn main() -> u8 {
+  claim make_report called or cli.read<Options> failed _
   claim before make_report(used) {
     last cli.read<Options>(_, _, _, _, _) returned given and used == given
   }
 
   // The report is printed whole, with nothing else, unless the exit code says otherwise.
-  claim if result == 0 and make_report called {
+  claim if result == 0 and cli.read<Options> never failed {
     last make_report(_) returned text and io.printed() == text
   }
 

@@ -140,6 +140,9 @@ fn Parser.read_expression(edit self) -> RegionId {
 
   var pending: Pending? = none, outside_parentheses = List<Pending?>()
   loop {
+    // A rejected polygon has left this loop. Saying so saves the prover a long search.
+    invariant read_polygon never failed
+
     while @input.eat_token("(") { outside_parentheses.push(pending.take()) }
     var region = @read_shape()
 
@@ -177,6 +180,10 @@ fn Parser.read_operator(edit self, previous: Operator?) -> Operator? {
 }
 
 fn Parser.read_shape(edit self) -> RegionId {
+  claim last Parser.read_word(_) returned word
+    and (read_circle called) == (word.text == "circle")
+    and (read_polygon called) == (word.text == "polygon")
+
   // A shape goes into the atlas just as it was read.
   claim every read_circle(_) returned circle {
     succeeds
