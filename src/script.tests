@@ -100,3 +100,7 @@ test "a polygon that crosses itself is rejected even if no zone uses it" {
   expect mistake("shape unused = polygon((0, 0), (1, 1), (1, 0), (0, 1))")
     .starts_with("1:23: this polygon crosses")
 }
+
+test "a comment ends at a lone CR" {
+  expect picture("a  # the meadow\r  minus c") == "#####......"
+}
