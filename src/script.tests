@@ -104,3 +104,45 @@ test "a polygon that crosses itself is rejected even if no zone uses it" {
 test "a comment ends at a lone CR" {
   expect picture("a  # the meadow\r  minus c") == "#####......"
 }
+
+// Every way that Unicode has to end a line.
+table LineEnd         | text: Str {
+  lf                  | "\n"
+  cr_lf               | "\r\n"
+  cr                  | "\r"
+  vertical_tab        | "\u{b}"
+  form_feed           | "\u{c}"
+  next_line           | "\u{85}"
+  line_separator      | "\u{2028}"
+  paragraph_separator | "\u{2029}"
+}
+
+table Remark | text: Str {
+  absent     | ""
+  empty      | "#"
+  prose      | "  # près de l'étang (2 km), #3"
+  code       | " # minus circle((0, 0), 99)"
+}
+
+type Layout = List<(Remark, LineEnd)> where it.size > 0
+
+fn one_word_to_a_line(script: Str, layout: Layout) -> Text {
+  var text = ""
+  for at, word in script.words().list() {
+    (remark, end) = layout[at % layout.size]
+    text.add("{word}{remark.text}{end.text}")
+  }
+
+  text
+}
+
+test "comments and line endings never change what a script says" (layout: Layout) {
+  plain = "shape a = circle ( ( 3 , 0 ) , 3 ) max_gap = 1h zone all = a"
+    + " zone rest = a minus ( polygon ( ( 4 , 0 ) , ( 9 , 0 ) , ( 9 , 1 ) ) )"
+  expect parse(one_word_to_a_line(plain, layout)) == parse(plain)
+}
+
+test "a mistake is found on its own line, however the lines end" (layout: Layout) {
+  expect mistake(one_word_to_a_line("max_gap = 1h zone z = den", layout))
+    == `7:1: "den" isn't defined above`
+}
