@@ -34,6 +34,7 @@
 - Every polygon is checked, even one that no zone uses. A script needs at least one zone.
 - A corner that's repeated straight away, or the first corner repeated at the end, counts once.
 - A circle with a radius of 0 is its center.
+- A script's lines, and so its comments, end at LF, CR LF, CR or any other Unicode line ending.
 - A name in a script can't be defined twice or be a keyword, and its case matters.
 - Column names are matched in any case. Spaces around a cell and empty lines are ignored, and every
   row has as many cells as the header.
