@@ -104,3 +104,8 @@ test "two places at one time are refused in any order of the rows" (seed: u64) {
   rng.shuffle(edit rows)
   expect mistake(header + rows.join("\n")).ends_with("at the same time")
 }
+
+test "a no-break space after a name doesn't make another animal" {
+  file = header + "elk,2026-05-01T06:00:00Z,0,0\nelk\u{a0},2026-05-01T06:10:00Z,50,0"
+  expect read_tracks(file).map(track => track.fixes.size) == [2]
+}
