@@ -109,3 +109,29 @@ test "a no-break space after a name doesn't make another animal" {
   file = header + "elk,2026-05-01T06:00:00Z,0,0\nelk\u{a0},2026-05-01T06:10:00Z,50,0"
   expect read_tracks(file).map(track => track.fixes.size) == [2]
 }
+
+table Space       | text: Str {
+  plain           | " "
+  tab             | "\t"
+  no_break        | "\u{a0}"
+  thin            | "\u{2009}"
+  narrow_no_break | "\u{202f}"
+  ideographic     | "\u{3000}"
+  zero_width      | "\u{200b}"
+  word_joiner     | "\u{2060}"
+  byte_order_mark | "\u{feff}"
+}
+
+test "spaces of any kind are ignored around every cell, and kept within a name" (
+  before: List<Space>,
+  after: List<Space>,
+) {
+  (start, end) = (before.map(space => space.text).join(""), after.map(space => space.text).join(""))
+  name = each("elk 7", "élan\u{a0}à", "鹿")
+  var file = ""
+  for cells in [["animal", "time", "x", "y"], [name, "2026-05-01T06:00:00Z", "1", "-2.5"]] {
+    file.add(cells.map(cell => "{start}{cell}{end}").join(",") + "\n")
+  }
+
+  expect summary(file) == ["{name} 2026-05-01T06:00:00.000Z (1, -2.5) line 2"]
+}
