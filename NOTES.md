@@ -36,8 +36,9 @@
 - A circle with a radius of 0 is its center.
 - A script's lines, and so its comments, end at LF, CR LF, CR or any other Unicode line ending.
 - A name in a script can't be defined twice or be a keyword, and its case matters.
-- Column names are matched in any case. Spaces around a cell and empty lines are ignored, and every
-  row has as many cells as the header.
+- Column names are matched in any case. Empty lines are ignored, and every row has as many cells as
+  the header.
+- Spaces around a cell's text are ignored, even no-break and zero-width ones and byte-order marks.
 - Animals' names are compared and sorted byte by byte, so `Elk` and `elk` are two animals. A name
   can't be empty or hold control characters.
 - Times are read to the microsecond, and finer digits are dropped. A leap second counts as the next

@@ -2,6 +2,7 @@
 import csv
 import system
 import time
+import unicode
 import ./geometry { Coordinate, Point, is_written_number }
 import ./tracks {
   Conflict, Fix, Sighting, Track, are_in_order, are_tracks_of, has_conflict, is_fix_of,
@@ -152,6 +153,11 @@ fn describe_conflict(animal: Str, conflict: Conflict) -> BadLine {
   BadLine { line: second.line, message }
 }
 
+// Spaces, even those of no width, such as the byte-order mark that joining two files leaves.
+fn is_padding(c: Char) -> Bool { c.is_space() or c is '\u{200b}' | '\u{2060}' | '\u{feff}' }
+
+fn unpadded(cell: Str) -> Str { unicode.trim_where(cell, is_padding) }
+
 spec fn are_columns_of(columns: Columns, header: [Text]) -> Bool {
   columns.count == header.size
     and is_only_column(header, "animal", columns.animal)
@@ -162,13 +168,13 @@ spec fn are_columns_of(columns: Columns, header: [Text]) -> Bool {
 
 spec fn is_only_column(header: [Text], name: Str, position: Int) -> Bool {
   0 <= position < header.size
-    and every at, cell in header { (cell.trim().lower_ascii() == name) == (at == position) }
+    and every at, cell in header { (unpadded(cell).lower_ascii() == name) == (at == position) }
 }
 
 fn read_header(cells: [Text], line: Int) -> Columns {
   claim if succeeds { are_columns_of(result, cells) }
 
-  names = cells.map(cell => cell.trim().lower_ascii())
+  names = cells.map(cell => unpadded(cell).lower_ascii())
   Columns {
     animal: find_column(names, "animal", line),
     time: find_column(names, "time", line),
@@ -179,6 +185,10 @@ fn read_header(cells: [Text], line: Int) -> Columns {
 }
 
 fn find_column(names: [Text], wanted: Str, line: Int) -> Size {
+  claim if succeeds {
+    result < names.size and every at, name in names { (name == wanted) == (at == result) }
+  }
+
   if names.count(name => name == wanted) > 1 {
     fail BadLine { line, message: "the header has more than one column called \"{wanted}\"" }
   }
@@ -189,18 +199,18 @@ fn find_column(names: [Text], wanted: Str, line: Int) -> Size {
 
 spec fn says(cells: [Text], columns: Columns, sighting: Sighting) -> Bool {
   cells.size == columns.count
-    and cells[columns.animal].trim() == sighting.animal
-    and time.parse(cells[columns.time].trim()) == sighting.time
-    and is_written_number(cells[columns.x].trim(), sighting.point.x)
-    and is_written_number(cells[columns.y].trim(), sighting.point.y)
+    and unpadded(cells[columns.animal]) == sighting.animal
+    and time.parse(unpadded(cells[columns.time])) == sighting.time
+    and is_written_number(unpadded(cells[columns.x]), sighting.point.x)
+    and is_written_number(unpadded(cells[columns.y]), sighting.point.y)
 }
 
 spec fn is_readable(cells: [Text], columns: Columns) -> Bool {
   cells.size == columns.count
-    and is_name(cells[columns.animal].trim())
-    and time.is_valid_timestamp(cells[columns.time].trim())
-    and geometry.parse_coordinate(cells[columns.x].trim()) is not none
-    and geometry.parse_coordinate(cells[columns.y].trim()) is not none
+    and is_name(unpadded(cells[columns.animal]))
+    and time.is_valid_timestamp(unpadded(cells[columns.time]))
+    and geometry.parse_coordinate(unpadded(cells[columns.x])) is not none
+    and geometry.parse_coordinate(unpadded(cells[columns.y])) is not none
 }
 
 fn is_name(text: Str) -> Bool {
@@ -221,12 +231,12 @@ fn read_row(cells: [Text], columns: Columns, line: Int) -> (Str, Fix) {
     }
   }
 
-  animal = cells[columns.animal].trim()
+  animal = unpadded(cells[columns.animal])
   if not is_name(animal) {
     fail bad_cell(line, "animal", animal, "a name with no control characters")
   }
 
-  time_text = cells[columns.time].trim()
+  time_text = unpadded(cells[columns.time])
   moment = time.parse(time_text) else fail bad_cell(
     line,
     "time",
@@ -239,7 +249,7 @@ fn read_row(cells: [Text], columns: Columns, line: Int) -> (Str, Fix) {
 }
 
 fn read_coordinate(cell: Str, column: Str, line: Int) -> Coordinate {
-  geometry.parse_coordinate(cell.trim())
+  geometry.parse_coordinate(unpadded(cell))
     else fail bad_cell(line, column, cell, geometry.coordinate_rule)
 }
 
