@@ -135,3 +135,19 @@ test "spaces of any kind are ignored around every cell, and kept within a name" 
 
   expect summary(file) == ["{name} 2026-05-01T06:00:00.000Z (1, -2.5) line 2"]
 }
+
+test "two ditto marks don't hide the fix between them" {
+  file = """
+    animal,time,x,y,note
+    elk,2026-05-01T06:00:00Z,0,0,limping
+    elk,2026-05-01T06:10:00Z,0,0,"
+    elk,2026-05-01T06:20:00Z,50,0,"
+    elk,2026-05-01T06:30:00Z,0,0,better
+    """
+  expect mistake(file) == "3: a quoted cell runs on into another fix, so look for a stray quote"
+}
+
+test "a header that never ends isn't taken for a file with no fixes" {
+  expect mistake("animal,time,x,y,note\u{2028}elk,2026-05-01T06:00:00Z,0,0,limping")
+    == "1: the header runs on into a fix, so check its quotes and its line ending"
+}
