@@ -151,3 +151,38 @@ test "a header that never ends isn't taken for a file with no fixes" {
   expect mistake("animal,time,x,y,note\u{2028}elk,2026-05-01T06:00:00Z,0,0,limping")
     == "1: the header runs on into a fix, so check its quotes and its line ending"
 }
+
+table Note        | text: Str                               | is_sound: Bool {
+  plain           | "limping"                               | true
+  quoted          | `"snow, 5"" deep"`                      | true
+  with_a_time     | "\"darted at\n2026-04-01T06:00:00Z\""   | true
+  with_a_list     | "\"seen with:\n1, 2, 3, 4, 5, 6\""      | true
+  with_an_old_fix | `"was,elk,2026-04-01T06:00:00Z,1,2,ok"` | true
+  ditto           | `"`                                     | false
+  left_open       | `"limping, badly`                       | false
+  inches          | `snow 5"`                               | false
+}
+
+test "whatever is in the notes, every fix is read or the file is refused" {
+  // One is in the header, and two are beside fixes.
+  notes = [each(Note.all), each(Note.all), each(Note.all)]
+  column = each(0..=4)
+  var file = ""
+  for at, note in notes {
+    var cells: List<Text> = if at == 0 {
+      ["animal", "time", "x", "y"]
+    } else {
+      ["elk", "2026-05-01T0{at}:00:00Z", "{at}", "0"]
+    }
+
+    cells.insert(column, note.text)
+    file.add(cells.join(",") + "\n")
+  }
+
+  fixes = summary(file) catch BadLine(_) {
+    expect notes.any(note => not note.is_sound)
+    return
+  }
+
+  expect fixes.size == 2
+}
