@@ -8,6 +8,10 @@
   choosing either could make or break a visit. An exact repeat of a fix counts once.
 - **What about a row that can't be read, or has no position?** We stop and name its line. If it were
   skipped, and the animal was outside the zone then, two visits would be reported as one.
+- **What if a quoted cell seems to hold other fixes?** Two stray quotes, such as ditto marks, make
+  one cell of the lines between them. We stop if a cell has a line break, and its commas and line
+  breaks cut it into more pieces than the row has cells, one of them a time. So a real note like that
+  is refused too. The alternative is to trust the quotes, and lose those fixes without warning.
 
 ## Rules that must always hold
 1. A fix exactly on the edge of a circle or a polygon is inside that shape.
@@ -37,7 +41,7 @@
 - A script's lines, and so its comments, end at LF, CR LF, CR or any other Unicode line ending.
 - A name in a script can't be defined twice or be a keyword, and its case matters.
 - Column names are matched in any case. Empty lines are ignored, and every row has as many cells as
-  the header.
+  the header. A column's name can't be a time, since that means that the header ran on into a fix.
 - Spaces around a cell's text are ignored, even no-break and zero-width ones and byte-order marks.
 - Animals' names are compared and sorted byte by byte, so `Elk` and `elk` are two animals. A name
   can't be empty or hold control characters.

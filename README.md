@@ -96,8 +96,9 @@ runs that finish: that the program doesn't crash on damaged input is only tested
 
 **The fixes**
 - A row's animal, time and position come from the columns that the header names. A row is accepted
-  just when it has as many cells as the header and those can be read, and one that's refused stops
-  the run. Dropping the spaces around a cell, and which names are allowed, are only tested.
+  just when it has as many cells as the header, those four can be read, and no quoted cell of several
+  lines seems to hide another fix. One that's refused stops the run. Spotting a hidden fix, dropping
+  the spaces around a cell, and which names are allowed are only tested.
 - Each row reaches its own animal's track, in order of time. None is lost, apart from exact repeats,
   and none is made up. Rows that can all be read are refused just when an animal is in two places at
   once.

@@ -158,6 +158,26 @@ fn is_padding(c: Char) -> Bool { c.is_space() or c is '\u{200b}' | '\u{2060}' | 
 
 fn unpadded(cell: Str) -> Str { unicode.trim_where(cell, is_padding) }
 
+fn is_time(cell: Str) -> Bool { time.parse(unpadded(cell)) is not none }
+
+const cell_ends = ascii_set(",\n")
+
+// Two stray quotes, such as ditto marks, make one cell of all that's between them. That's valid
+// CSV, but unlike a note of several lines, such a cell holds a whole row's commas, and a time.
+fn hides_a_fix(cells: [Text]) -> Bool {
+  claim if result {
+    any cell in cells { cell.has('\n') }
+  }
+
+  for cell in cells {
+    if not cell.has('\n') { continue }
+    pieces = cell.split_in(cell_ends)
+    if pieces.size > cells.size and pieces.any(is_time) { return true }
+  }
+
+  false
+}
+
 spec fn are_columns_of(columns: Columns, header: [Text]) -> Bool {
   columns.count == header.size
     and is_only_column(header, "animal", columns.animal)
@@ -175,13 +195,20 @@ fn read_header(cells: [Text], line: Int) -> Columns {
   claim if succeeds { are_columns_of(result, cells) }
 
   names = cells.map(cell => unpadded(cell).lower_ascii())
-  Columns {
+  columns = Columns {
     animal: find_column(names, "animal", line),
     time: find_column(names, "time", line),
     x: find_column(names, "x", line),
     y: find_column(names, "y", line),
     count: names.size,
   }
+
+  if cells.any(cell => is_time(cell)) or hides_a_fix(cells) {
+    message = "the header runs on into a fix, so check its quotes and its line ending"
+    fail BadLine { line, message }
+  }
+
+  columns
 }
 
 fn find_column(names: [Text], wanted: Str, line: Int) -> Size {
@@ -207,6 +234,7 @@ spec fn says(cells: [Text], columns: Columns, sighting: Sighting) -> Bool {
 
 spec fn is_readable(cells: [Text], columns: Columns) -> Bool {
   cells.size == columns.count
+    and not hides_a_fix(cells)
     and is_name(unpadded(cells[columns.animal]))
     and time.is_valid_timestamp(unpadded(cells[columns.time]))
     and geometry.parse_coordinate(unpadded(cells[columns.x])) is not none
@@ -222,6 +250,11 @@ fn read_row(cells: [Text], columns: Columns, line: Int) -> (Str, Fix) {
   claim if succeeds {
     (animal, fix) = result
     says(cells, columns, Sighting { animal, time: fix.time, point: fix.point }) and fix.line == line
+  }
+
+  if hides_a_fix(cells) {
+    message = "a quoted cell runs on into another fix, so look for a stray quote"
+    fail BadLine { line, message }
   }
 
   if cells.size != columns.count {
