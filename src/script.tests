@@ -146,3 +146,22 @@ test "a mistake is found on its own line, however the lines end" (layout: Layout
   expect mistake(one_word_to_a_line("max_gap = 1h zone z = den", layout))
     == `7:1: "den" isn't defined above`
 }
+
+const like_names: List<Text> = ["den", "Den", "den2", "den_", "DEN", "dén", "minus_den", "Circle"]
+
+test "each name means what it was defined as, even if that's another name" (choices: [u8; 8]) {
+  var source = "max_gap = 1h\n", spots = List<Int>()
+  for at, name in like_names {
+    earlier = Int(choices[at]) % 8
+    meaning = if earlier < at { like_names[earlier] } else { "circle(({at}, 0), 0)" }
+    source.add("zone {name} = {meaning}\n")
+    spots.push(if earlier < at { spots[earlier] } else { at })
+  }
+
+  script = parse(source)
+  expect script.zones.map(zone => zone.name) == like_names
+  for x in 0..like_names.size {
+    inside = script.atlas.locate(Point { x: Number(x), y: 0 })
+    expect script.zones.map(zone => inside[zone.region]) == spots.map(spot => spot == x)
+  }
+}
