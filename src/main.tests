@@ -1,4 +1,5 @@
 // These tests run the real main on a simulated machine.
+import csv
 import tasks
 import server/scenarios { CommandResult, run_command, start_command, write_file }
 import ./model { Survey }
@@ -96,6 +97,23 @@ test "the command prints what the model does" (survey: Survey) with scenarios {
     expect run_command("zones fixes") == CommandResult { stdout: survey.expected_table() }
     expect run_command("--csv zones -", input: survey.fixes(is_reversed: true))
       == CommandResult { stdout: survey.expected_csv() }
+  })
+}
+
+test "every line is read, however it starts and however long it is" with scenarios {
+  var input = "animal,time,x,y,note\n", names = List<Text>()
+  for code in 33..=126 {
+    name = "{Char(u8(code))}elk"
+    cell = if name.has('"') or name.has(',') { `"` + name.replace(`"`, `""`) + `"` } else { name }
+    note = "n".repeat(if name == "Zelk" { 2 << 20 } else { code })
+    input.add("{cell},2026-05-01T06:00:00Z,1,1,{note}\n")
+    names.push(name)
+  }
+
+  with_tool(() => {
+    write_file("fixes", input)
+    printed = csv.rows(run_command("--csv zones fixes").stdout, ',')
+    expect printed[1..].map(row => "{csv.unescape_formula(row[0])}") == names
   })
 }
 
