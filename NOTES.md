@@ -12,6 +12,16 @@
   one cell of the lines between them. We stop if a cell has a line break, and its commas and line
   breaks cut it into more pieces than the row has cells, one of them a time. So a real note like that
   is refused too. The alternative is to trust the quotes, and lose those fixes without warning.
+- **Should a last row with no line ending be refused?** We accept it, as CSV allows. So a file that's
+  cut off within its last number is misread without warning: a `y` of 45 becomes 4. Refusing it would
+  also turn away some whole files.
+- **Are names that only look alike one animal?** We say no. An `é` that's typed as one character or
+  as two, or a no-break space within a name, makes two animals, and a visit can then miss a fix
+  outside the zone. We could merge such names, or refuse the file.
+- **Should spaces outside a cell's quotes, or a line of only spaces or commas, be let through?** We
+  stop and name the line, as we do for fixes whose lines end in a lone CR. We could mend them instead.
+- **Are 9 decimal places enough?** An export in floating point can have more, as in
+  `512345.6789012345`, and is refused. The researcher has to round it first, unless we hold more.
 
 ## Rules that must always hold
 1. A fix exactly on the edge of a circle or a polygon is inside that shape.
@@ -29,7 +39,8 @@
 ## Other rules that a user would notice
 - A silence of exactly `max_gap` doesn't end a visit. `max_gap` may be zero, but not negative.
 - `max_gap` may have a fraction, as in `1.5d`, and is rounded down to the microsecond. A day is 24
-  hours. Its units go from largest to smallest, and months are refused.
+  hours. Its units go from largest to smallest, and months are refused. It also takes `ms`, `w`, `y`
+  (365 days), longer names such as `min`, and ISO 8601, as in `PT1H`.
 - A visit runs from its first fix to its last, so one with a single fix lasts `0s`.
 - An animal has no row for a zone that it never visits. With no visits at all, only the heading is
   printed, and the exit code is 0.
@@ -46,5 +57,5 @@
 - Animals' names are compared and sorted byte by byte, so `Elk` and `elk` are two animals. A name
   can't be empty or hold control characters.
 - Times are read to the microsecond, and finer digits are dropped. A leap second counts as the next
-  second.
+  second. Two fixes that come to one time in these ways are at the same instant.
 - In `--csv`, a name that a spreadsheet would run as a formula gets a `'` in front.

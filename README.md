@@ -66,7 +66,10 @@ rows can be in any order too. A time has to end in `Z` or its offset from UTC.
 Coordinates, here and in the script, are in any one flat unit, such as UTM meters. They run from
 minus a billion to a billion, with up to 9 decimal places. A finer one is refused, and never rounded.
 
-Five million fixes against a polygon of 10,000 corners take about 6 seconds and 600 MB.
+Five million fixes against a smooth polygon of 10,000 corners take about 6 seconds and 600 MB. Each
+fix is tried against every shape, so a million fixes against 2,000 small polygons, or one very jagged
+one, take about 40 seconds. Checking an outline takes a second for 200,000 corners, and 25 for a
+million.
 
 ## What's proved, and what's tested
 
@@ -112,7 +115,7 @@ runs that finish: that the program doesn't crash on damaged input is only tested
   longer than `max_gap`. Each fix that's inside is in exactly one visit.
 - There's one row for each visit, in the order given above, with its animal, its zone, its first and
   last times and its count. Between those times, the animal is never seen outside the zone, and is
-  never silent for longer than `max_gap`.
+  never silent for longer than `max_gap`, with times taken to the microsecond.
 - The table and the CSV are each given those values, and the exact duration, as the row's cells. The
   headings, padding, quoting and dropping of zeros from the CSV's seconds are only tested.
 - Once the arguments are accepted, exit code 0 means that the output is that report and nothing else,
