@@ -1,40 +1,26 @@
 # Notes
 
 ## Open questions about the spec
-- **Does an outline that only touches itself "cross itself"?** We say yes. A corner that lands on
-  another edge, or an edge that doubles back, is rejected too, since it's usually a typing slip, and
-  an outline can cross itself exactly at a corner. A hole can be written with `minus`.
-- **What if one animal has two positions at the same instant?** We stop and name both lines, since
-  choosing either could make or break a visit. An exact repeat of a fix counts once.
-- **What about a row that can't be read, or has no position?** We stop and name its line. If it were
-  skipped, and the animal was outside the zone then, two visits would be reported as one.
-- **What if a quoted cell seems to hold other fixes?** Two stray quotes, such as ditto marks, make
-  one cell of the lines between them. We stop if a cell has a line break, and its commas and line
-  breaks cut it into more pieces than the row has cells, one of them a time. So a real note like that
-  is refused too. The alternative is to trust the quotes, and lose those fixes without warning.
-- **Should a last row with no line ending be refused?** We accept it, as CSV allows. So a file that's
-  cut off within its last number is misread without warning: a `y` of 45 becomes 4. Refusing it would
-  also turn away some whole files.
-- **Are names that only look alike one animal?** We say no. An `é` that's typed as one character or
-  as two, or a no-break space within a name, makes two animals, and a visit can then miss a fix
-  outside the zone. We could merge such names, or refuse the file.
-- **Should spaces outside a cell's quotes, or a line of only spaces or commas, be let through?** We
-  stop and name the line, as we do for fixes whose lines end in a lone CR. We could mend them instead.
-- **Are 9 decimal places enough?** An export in floating point can have more, as in
-  `512345.6789012345`, and is refused. The researcher has to round it first, unless we hold more.
+- **May a column be named by a time that has no seconds or no offset?** A column that's named by a
+  full time is refused, as a header that ran on into a fix. A name such as `2026-05-01 06:00` has
+  always been accepted, so we refuse it only if the header also has a line ending inside it, such as
+  U+2028. That header has swallowed rows, which would otherwise be lost without warning.
 
 ## Rules that must always hold
 1. A fix exactly on the edge of a circle or a polygon is inside that shape.
 2. A fix on the edge of a shape that I subtract is outside the result, and union, intersection and
    subtraction keep their meaning however deeply I nest them.
-3. Rounding never moves a fix in or out of a zone. My coordinates are used exactly as I wrote them,
-   or refused.
+3. Rounding never moves a fix in or out of a zone, down to the twentieth place. My coordinates are
+   used exactly as I wrote them, or refused.
 4. A polygon whose outline crosses itself is rejected before any of my fixes are read, and I'm told
    which edges are at fault. A sound polygon is never rejected.
 5. A visit is a whole, unbroken run of one animal's fixes inside the zone, and every fix inside the
    zone is in exactly one visit.
 6. A silence longer than I allow never counts as time spent in a zone.
 7. The order of the rows in my file doesn't change the report.
+8. An export gives the same report as the same fixes under the usual headings, with full times and
+   with the failed rows deleted.
+9. Every row that isn't blank is used, is counted as failed, or stops the run.
 
 ## Other rules that a user would notice
 - A silence of exactly `max_gap` doesn't end a visit. `max_gap` may be zero, but not negative.
@@ -47,15 +33,33 @@
 - Only the first mistake is reported, such as the first pair of edges that meet, and no report is
   printed.
 - Every polygon is checked, even one that no zone uses. A script needs at least one zone.
+- An outline that only touches itself, at a corner or by doubling back, is rejected too.
 - A corner that's repeated straight away, or the first corner repeated at the end, counts once.
 - A circle with a radius of 0 is its center.
 - A script's lines, and so its comments, end at LF, CR LF, CR or any other Unicode line ending.
 - A name in a script can't be defined twice or be a keyword, and its case matters.
-- Column names are matched in any case. Empty lines are ignored, and every row has as many cells as
-  the header. A column's name can't be a time, since that means that the header ran on into a fix.
+- Column names are matched in any case of A to Z, without the spaces around them. That goes for the
+  names given to `--animal`, `--time`, `--x` and `--y` too, so one of only spaces is empty, and
+  `--x Y` by itself names one column for two. A message calls a column what the option called it.
+- A row whose cells are all empty or only spaces is ignored, even before the header. Every other row
+  has as many cells as the header.
+- A row that can't be read stops the run, as do spaces outside a cell's quotes and lines of fixes that
+  end in a lone CR.
+- A quoted cell seems to hide other fixes, and is refused, if it has a line break, and its commas and
+  line breaks cut it into more pieces than the row has cells, one of them a time. That time needn't
+  have seconds or an offset, whatever the options are. So a real note like that is refused too.
 - Spaces around a cell's text are ignored, even no-break and zero-width ones and byte-order marks.
 - Animals' names are compared and sorted byte by byte, so `Elk` and `elk` are two animals. A name
   can't be empty or hold control characters.
 - Times are read to the microsecond, and finer digits are dropped. A leap second counts as the next
   second. Two fixes that come to one time in these ways are at the same instant.
+- A time with no seconds can't have a fraction. An offset, in a time or in `--offset`, is `Z`, `z`, or
+  a sign and then `hh:mm`, `hhmm` or `hh`.
+- Two positions of an animal at one instant stop the run if they differ at all, and the message names
+  both lines and shows both in full. An exact repeat of a fix counts once.
+- A failed fix is silence. It never ends a visit, counts in one or conflicts with a real fix, but its
+  animal and time have to be readable.
+- The lines that count failed fixes aren't printed if the report couldn't be written.
+- A fix's coordinate has up to 20 decimal places, and a script's number up to 9. Zeros at the end
+  don't count. Either may have an exponent of up to three digits, as in `5e+05`.
 - In `--csv`, a name that a spreadsheet would run as a formula gets a `'` in front.
