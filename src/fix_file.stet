@@ -45,6 +45,10 @@ pub fn Reader.new() -> Reader {
   Reader { rows, columns: none, by_animal: Map(), sightings: proof_only([]) }
 }
 
+spec fn has_new_row(rows: csv.LineReader) -> Bool {
+  csv.LineReader.add_line returned :row and not is_blank(rows.row)
+}
+
 pub fn Reader.add_line(edit self, line: [u8]) {
   claim csv.LineReader.add_line.calls.size == 1
   claim before csv.LineReader.add_line(_, passed) { passed == line }
@@ -52,7 +56,8 @@ pub fn Reader.add_line(edit self, line: [u8]) {
   // A row is taken or refused for what it says itself, whichever rows came before it.
   claim if csv.LineReader.add_line returned :invalid(_) { fails }
   claim if csv.LineReader.add_line returned :need_input { succeeds }
-  claim if old @columns is some(columns) and csv.LineReader.add_line returned :row {
+  claim if csv.LineReader.add_line returned :row and is_blank(@rows.row) { succeeds }
+  claim if old @columns is some(columns) and has_new_row(@rows) {
     succeeds == is_readable(@rows.row, columns)
       and if succeeds {
         @sightings.last() is some(added)
@@ -63,8 +68,8 @@ pub fn Reader.add_line(edit self, line: [u8]) {
     @sightings == old @sightings
   }
 
-  // The first row is the header, and it names the columns for good.
-  claim if old @columns is none and csv.LineReader.add_line returned :row and succeeds {
+  // The first row that isn't blank is the header, and it names the columns for good.
+  claim if old @columns is none and has_new_row(@rows) and succeeds {
     @columns is some(columns) and are_columns_of(columns, @rows.row)
   } else {
     @columns == old @columns
@@ -73,6 +78,7 @@ pub fn Reader.add_line(edit self, line: [u8]) {
   match @rows.add_line(line) {
     :need_input => {}
     :invalid(kind) => fail bad_csv(@rows, kind)
+    :row if is_blank(@rows.row) => {}
     :row => if @columns is some(columns) {
       (animal, fix) = read_row(@rows.row, columns, @rows.line)
       @by_animal.get_or_insert(animal, []).push(fix)
@@ -157,6 +163,8 @@ fn describe_conflict(animal: Str, conflict: Conflict) -> BadLine {
 fn is_padding(c: Char) -> Bool { c.is_space() or c is '\u{200b}' | '\u{2060}' | '\u{feff}' }
 
 fn unpadded(cell: Str) -> Str { unicode.trim_where(cell, is_padding) }
+
+fn is_blank(cells: [Text]) -> Bool { cells.all(cell => unpadded(cell).is_empty()) }
 
 fn is_time(cell: Str) -> Bool { time.parse(unpadded(cell)) is not none }
 

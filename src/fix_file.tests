@@ -186,3 +186,24 @@ test "whatever is in the notes, every fix is read or the file is refused" {
 
   expect fixes.size == 2
 }
+
+test "a blank row is ignored like an empty line, wherever it is and however many cells it has" (
+  cells: List<List<Space>>,
+) {
+  quote = each("", `"`)
+  blank = cells.map(cell => quote + cell.map(space => space.text).join("") + quote).join(",")
+  expect summary("{blank}\n{header}{blank}\nelk,2026-05-01T06:00:00Z,1,2\n{blank}")
+    == ["elk 2026-05-01T06:00:00.000Z (1, 2) line 4"]
+  expect mistake(blank) == "1: expected a header, such as: animal,time,x,y"
+}
+
+test "a row with anything in any cell isn't blank" {
+  var cells = List.filled(each(1, 5, 6), "")
+  at = each(0..cells.size)
+  cells[at] = each("NA", "0", " - ")
+  expect mistake("animal,time,x,y,note\n" + cells.join(",")).starts_with("2: ")
+}
+
+test "a blank row is still refused if it has spaces outside its quotes" {
+  expect mistake(header + `, "",,`).starts_with("2: ")
+}
