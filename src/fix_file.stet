@@ -10,11 +10,31 @@ import ./tracks {
 
 pub data BadLine { line: Int, message: Text }
 
+// What the columns that we need are called.
+pub data Headings { animal: Text = "animal", time: Text = "time", x: Text = "x", y: Text = "y" }
+
+fn Headings.keys(self) -> [Text; 4] {
+  [column_key(@animal), column_key(@time), column_key(@x), column_key(@y)]
+}
+
+pub fn Headings.are_filled_in(self) -> Bool { @keys().all(key => not key.is_empty()) }
+
+pub fn Headings.are_distinct(self) -> Bool {
+  keys = @keys()
+  every later in 0..keys.size {
+    every earlier in 0..later { keys[earlier] != keys[later] }
+  }
+}
+
+// How a file writes its fixes.
+pub data Format { headings: Headings = Headings {} }
+
 // The position of each column that we need. A file may have others.
 data Columns { animal: Size, time: Size, x: Size, y: Size, count: Size }
   where animal < count and time < count and x < count and y < count
 
 pub type Reader {
+  pub readonly format: Format,
   rows: csv.LineReader,
   columns: Columns?,  // This is none until the header has been read.
   by_animal: Map<Text, List<Fix>>,
@@ -37,12 +57,13 @@ spec fn are_grouped(by_animal: Map<Text, List<Fix>>, sightings: [Sighting]) -> B
   is_none_made_up and is_none_lost
 }
 
-pub fn Reader.new() -> Reader {
+pub fn Reader.new(format: Format = Format {}) -> Reader {
+  claim result.format == format
   claim result.columns is none and result.sightings.size == 0
 
   var rows = csv.line_reader(',')
   rows.max_row_bytes = system.no_limit
-  Reader { rows, columns: none, by_animal: Map(), sightings: proof_only([]) }
+  Reader { format, rows, columns: none, by_animal: Map(), sightings: proof_only([]) }
 }
 
 spec fn has_new_row(rows: csv.LineReader) -> Bool {
@@ -52,6 +73,7 @@ spec fn has_new_row(rows: csv.LineReader) -> Bool {
 pub fn Reader.add_line(edit self, line: [u8]) {
   claim csv.LineReader.add_line.calls.size == 1
   claim before csv.LineReader.add_line(_, passed) { passed == line }
+  claim @format == old @format
 
   // A row is taken or refused for what it says itself, whichever rows came before it.
   claim if csv.LineReader.add_line returned :invalid(_) { fails }
@@ -70,7 +92,7 @@ pub fn Reader.add_line(edit self, line: [u8]) {
 
   // The first row that isn't blank is the header, and it names the columns for good.
   claim if old @columns is none and has_new_row(@rows) and succeeds {
-    @columns is some(columns) and are_columns_of(columns, @rows.row)
+    @columns is some(columns) and are_columns_of(columns, @rows.row, @format.headings)
   } else {
     @columns == old @columns
   }
@@ -80,11 +102,11 @@ pub fn Reader.add_line(edit self, line: [u8]) {
     :invalid(kind) => fail bad_csv(@rows, kind)
     :row if is_blank(@rows.row) => {}
     :row => if @columns is some(columns) {
-      (animal, fix) = read_row(@rows.row, columns, @rows.line)
+      (animal, fix) = read_row(@rows.row, columns, @format, @rows.line)
       @by_animal.get_or_insert(animal, []).push(fix)
       @sightings = proof_only(@sightings + [Sighting { animal, time: fix.time, point: fix.point }])
     } else {
-      @columns = read_header(@rows.row, @rows.line)
+      @columns = read_header(@rows.row, @format, @rows.line)
     }
   }
 }
@@ -104,7 +126,9 @@ pub fn Reader.finish(take self) -> List<Track> {
   }
 
   if @columns is none {
-    fail BadLine { line: 1, message: "expected a header, such as: animal,time,x,y" }
+    names = @format.headings
+    message = "expected a header, such as: {names.animal},{names.time},{names.x},{names.y}"
+    fail BadLine { line: 1, message }
   }
 
   into_tracks(@by_animal)
@@ -164,6 +188,9 @@ fn is_padding(c: Char) -> Bool { c.is_space() or c is '\u{200b}' | '\u{2060}' | 
 
 fn unpadded(cell: Str) -> Str { unicode.trim_where(cell, is_padding) }
 
+// Two names with the same key are the same column.
+fn column_key(name: Str) -> Text { unpadded(name).lower_ascii() }
+
 fn is_blank(cells: [Text]) -> Bool { cells.all(cell => unpadded(cell).is_empty()) }
 
 fn is_time(cell: Str) -> Bool { time.parse(unpadded(cell)) is not none }
@@ -186,29 +213,29 @@ fn hides_a_fix(cells: [Text]) -> Bool {
   false
 }
 
-spec fn are_columns_of(columns: Columns, header: [Text]) -> Bool {
+spec fn are_columns_of(columns: Columns, header: [Text], headings: Headings) -> Bool {
   columns.count == header.size
-    and is_only_column(header, "animal", columns.animal)
-    and is_only_column(header, "time", columns.time)
-    and is_only_column(header, "x", columns.x)
-    and is_only_column(header, "y", columns.y)
+    and is_only_column(header, headings.animal, columns.animal)
+    and is_only_column(header, headings.time, columns.time)
+    and is_only_column(header, headings.x, columns.x)
+    and is_only_column(header, headings.y, columns.y)
 }
 
 spec fn is_only_column(header: [Text], name: Str, position: Int) -> Bool {
   0 <= position < header.size
-    and every at, cell in header { (unpadded(cell).lower_ascii() == name) == (at == position) }
+    and every at, cell in header { (column_key(cell) == column_key(name)) == (at == position) }
 }
 
-fn read_header(cells: [Text], line: Int) -> Columns {
-  claim if succeeds { are_columns_of(result, cells) }
+fn read_header(cells: [Text], format: Format, line: Int) -> Columns {
+  claim if succeeds { are_columns_of(result, cells, format.headings) }
 
-  names = cells.map(cell => unpadded(cell).lower_ascii())
+  keys = cells.map(cell => column_key(cell))
   columns = Columns {
-    animal: find_column(names, "animal", line),
-    time: find_column(names, "time", line),
-    x: find_column(names, "x", line),
-    y: find_column(names, "y", line),
-    count: names.size,
+    animal: find_column(keys, format.headings.animal, line),
+    time: find_column(keys, format.headings.time, line),
+    x: find_column(keys, format.headings.x, line),
+    y: find_column(keys, format.headings.y, line),
+    count: keys.size,
   }
 
   if cells.any(cell => is_time(cell)) or hides_a_fix(cells) {
@@ -219,17 +246,18 @@ fn read_header(cells: [Text], line: Int) -> Columns {
   columns
 }
 
-fn find_column(names: [Text], wanted: Str, line: Int) -> Size {
+fn find_column(keys: [Text], name: Str, line: Int) -> Size {
   claim if succeeds {
-    result < names.size and every at, name in names { (name == wanted) == (at == result) }
+    result < keys.size and every at, key in keys { (key == column_key(name)) == (at == result) }
   }
 
-  if names.count(name => name == wanted) > 1 {
-    fail BadLine { line, message: "the header has more than one column called \"{wanted}\"" }
+  wanted = column_key(name)
+  if keys.count(key => key == wanted) > 1 {
+    fail BadLine { line, message: "the header has more than one column called \"{name}\"" }
   }
 
-  names.find_where(name => name == wanted)
-    else fail BadLine { line, message: "the header has no column called \"{wanted}\"" }
+  keys.find_where(key => key == wanted)
+    else fail BadLine { line, message: "the header has no column called \"{name}\"" }
 }
 
 spec fn says(cells: [Text], columns: Columns, sighting: Sighting) -> Bool {
@@ -253,7 +281,7 @@ fn is_name(text: Str) -> Bool {
   not text.is_empty() and not text.chars.any(c => c.is_unsafe_to_print())
 }
 
-fn read_row(cells: [Text], columns: Columns, line: Int) -> (Str, Fix) {
+fn read_row(cells: [Text], columns: Columns, format: Format, line: Int) -> (Str, Fix) {
   claim succeeds == is_readable(cells, columns)
   claim if succeeds {
     (animal, fix) = result
@@ -274,18 +302,18 @@ fn read_row(cells: [Text], columns: Columns, line: Int) -> (Str, Fix) {
 
   animal = unpadded(cells[columns.animal])
   if not is_name(animal) {
-    fail bad_cell(line, "animal", animal, "a name with no control characters")
+    fail bad_cell(line, format.headings.animal, animal, "a name with no control characters")
   }
 
   time_text = unpadded(cells[columns.time])
   moment = time.parse(time_text) else fail bad_cell(
     line,
-    "time",
+    format.headings.time,
     time_text,
     "a time with its offset from UTC, such as 2026-05-01T06:30:00Z",
   )
-  x = read_coordinate(cells[columns.x], "x", line)
-  y = read_coordinate(cells[columns.y], "y", line)
+  x = read_coordinate(cells[columns.x], format.headings.x, line)
+  y = read_coordinate(cells[columns.y], format.headings.y, line)
   (animal, Fix { time: moment, point: Point { x, y }, line })
 }
 

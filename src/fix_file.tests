@@ -1,19 +1,19 @@
 import random
 
-fn read_tracks(text: Str) -> List<Track> {
-  var reader = Reader()
+fn read_tracks(text: Str, format: Format = Format {}) -> List<Track> {
+  var reader = Reader(format)
   for line in text.lines() { reader.add_line(line) }
   reader.finish()
 }
 
-fn summary(text: Str) -> List<Text> {
-  read_tracks(text).flat_map(
+fn summary(text: Str, format: Format = Format {}) -> List<Text> {
+  read_tracks(text, format).flat_map(
     track => track.fixes.map(fix => "{track.animal} {fix.time} {fix.point} line {fix.line}")
   )
 }
 
-fn mistake(text: Str) -> Text {
-  _ = read_tracks(text) catch BadLine(e) { return "{e.line}: {e.message}" }
+fn mistake(text: Str, format: Format = Format {}) -> Text {
+  _ = read_tracks(text, format) catch BadLine(e) { return "{e.line}: {e.message}" }
   "no mistake"
 }
 
@@ -206,4 +206,19 @@ test "a row with anything in any cell isn't blank" {
 
 test "a blank row is still refused if it has spaces outside its quotes" {
   expect mistake(header + `, "",,`).starts_with("2: ")
+}
+
+const renamed = Format { headings: Headings { animal: "Tag", time: " when", x: "y", y: "North" } }
+
+test "named columns are read in place of the usual ones, which are then ignored" {
+  file = "x,x,animal,NORTH, Y ,time,When,tag\n7,8,fox,2,1,noon,2026-05-01T06:00:00Z,elk"
+  expect summary(file, renamed) == ["elk 2026-05-01T06:00:00.000Z (1, 2) line 2"]
+}
+
+test "a message calls a named column by its name" {
+  expect mistake("animal,when,y,north", renamed) == `1: the header has no column called "Tag"`
+  expect mistake("tag,when,y,north,NORTH", renamed)
+    == `1: the header has more than one column called "North"`
+  expect mistake("tag,when,y,north\nelk,2026-05-01T06:00:00Z,1,far", renamed)
+    .starts_with("2: North should be")
 }

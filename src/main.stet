@@ -1,23 +1,41 @@
-// geofence [--csv] SCRIPT FIXES
+// geofence [OPTIONS] SCRIPT FIXES
 //
 // Runs a script of zones against a file of collar fixes, and prints the visits.
 import cli
 import io
 import scan
 import system
-import ./fix_file
+import ./fix_file { Format, Headings }
 import ./report
 import ./script
 import ./tracks { Track, are_tracks_of }
 
 // Prints each animal's visits to the zones of a script.
 data Options {
-  script: cli.File,       // the zones, and how long a collar may be silent
-  fixes: cli.FileOrDash,  // CSV with the columns animal, time, x and y, or - for standard input
-  csv: Bool,              // print CSV in place of a table
+  script: cli.File,         // the zones, and how long a collar may be silent
+  fixes: cli.FileOrDash,    // CSV with a row for each fix, or - for standard input
+  csv: Bool,                // print CSV in place of a table
+  animal: Text = "animal",  // the column that names the animal
+  time: Text = "time",      // the column that has the time
+  x: Text = "x",            // the column that has the x coordinate
+  y: Text = "y",            // the column that has the y coordinate
+}
+  where Headings { animal, time, x, y }.are_filled_in(), "a column's name can't be empty",
+    Headings { animal, time, x, y }.are_distinct(),
+    "the animal, the time, x and y each need a column of their own"
+
+Options is cli.Cli {
+  script as "SCRIPT",
+  fixes as "FIXES",
+  animal as "--animal NAME",
+  time as "--time NAME",
+  x as "--x NAME",
+  y as "--y NAME"
 }
 
-Options is cli.Cli { script as "SCRIPT", fixes as "FIXES" }
+fn Options.format(self) -> Format {
+  Format { headings: Headings { animal: @animal, time: @time, x: @x, y: @y } }
+}
 
 fn read_script(file: cli.File) -> script.Script {
   claim if succeeds {
@@ -32,14 +50,16 @@ fn read_script(file: cli.File) -> script.Script {
   script.parse(io.read_text(file.path()))
 }
 
-fn read_tracks(file: cli.FileOrDash) -> List<Track> {
+fn read_tracks(file: cli.FileOrDash, format: Format) -> List<Track> {
   // No line that's refused is passed over, and the tracks hold every row that was read.
   claim if succeeds { fix_file.Reader.add_line never failed }
   claim if succeeds {
-    last fix_file.Reader.finish(finished) returned _ and are_tracks_of(result, finished.sightings)
+    last fix_file.Reader.finish(finished) returned _
+      and finished.format == format
+      and are_tracks_of(result, finished.sightings)
   }
 
-  var reader = fix_file.Reader()
+  var reader = fix_file.Reader(format)
   io.reader_or_stdin(file.path()).each_line(line => reader.add_line(line))
   reader.finish()
 }
@@ -54,19 +74,19 @@ spec fn is_laid_out(text: [u8], rows: [report.Row], is_csv: Bool) -> Bool {
 
 fn make_report(options: Options) -> Text {
   // No fix is read until the whole script, and so every polygon, has been accepted.
-  claim before read_tracks(_) { script.parse returned _ }
+  claim before read_tracks(_, _) { script.parse returned _ }
   claim never uses Stdin except [read_tracks]
   claim never uses files except [read_script, read_tracks]
 
   // The report is made from those two files, in the layout that was asked for.
   claim if succeeds {
     last read_script(options.script) returned script_read
-      and last read_tracks(options.fixes) returned tracks_read
+      and last read_tracks(options.fixes, options.format()) returned tracks_read
       and is_laid_out(result, report.rows_for(script_read, tracks_read), options.csv)
   }
 
   zones = read_script(options.script)
-  rows = report.rows(zones, read_tracks(options.fixes))
+  rows = report.rows(zones, read_tracks(options.fixes, options.format()))
   if options.csv { report.as_csv(rows) } else { report.as_table(rows) }
 }
 

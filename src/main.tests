@@ -154,6 +154,39 @@ test "a missing file or argument exits with 2" with scenarios {
   })
 }
 
+test "each option names its own column, and two columns can swap" with scenarios {
+  with_tool(() => {
+    write_file("den", "max_gap = 1h  zone den = circle((9, 0), 1)")
+    input = "id,at,x,y\nelk,2026-05-01T06:00:00Z,0,9\nfox,2026-05-01T06:00:00Z,9,0"
+    stdout = """
+      animal,zone,first,last,seconds,fixes
+      elk,den,2026-05-01T06:00:00Z,2026-05-01T06:00:00Z,0,1
+
+      """
+    expect run_command("--csv --animal ID --time=at --x y --y x den -", input: input)
+      == CommandResult { stdout }
+    stderr = "geofence: fixes:1: the header has no column called \"UTM-Easting\"\n"
+    expect run_command("--x UTM-Easting den fixes") == CommandResult { exit_code: 1, stderr }
+  })
+}
+
+test "an empty name, or one column for two of the four, is a wrong argument" with scenarios {
+  with_tool(() => {
+    for (options, message) in [
+      ("--animal ''", "can't be empty"),
+      ("--time=", "can't be empty"),
+      ("--x ' '", "can't be empty"),
+      ("--y '\u{a0}'", "can't be empty"),
+      ("--x Y", "a column of their own"),
+      ("--y ' animal'", "a column of their own"),
+      ("--animal id --time ID", "a column of their own"),
+    ] {
+      ended = run_command("{options} zones fixes")
+      expect ended.exit_code == 2 and ended.stdout == "" and ended.stderr.contains(message)
+    }
+  })
+}
+
 test "a reader that goes away ends the tool with 141" with scenarios {
   with_tool(() => {
     process = start_command("zones fixes")
