@@ -4,6 +4,8 @@ import system
 import time
 import unicode
 import ./geometry { Coordinate, Point, is_written_number }
+import ./script { is_line_end }
+import ./times { Offset }
 import ./tracks {
   Conflict, Fix, Sighting, Track, are_in_order, are_tracks_of, has_conflict, is_fix_of,
 }
@@ -27,7 +29,10 @@ pub fn Headings.are_distinct(self) -> Bool {
 }
 
 // How a file writes its fixes.
-pub data Format { headings: Headings = Headings {} }
+pub data Format {
+  headings: Headings = Headings {},
+  offset: Offset? = none,  // This is for the times that have none of their own.
+}
 
 // The position of each column that we need. A file may have others.
 data Columns { animal: Size, time: Size, x: Size, y: Size, count: Size }
@@ -80,10 +85,10 @@ pub fn Reader.add_line(edit self, line: [u8]) {
   claim if csv.LineReader.add_line returned :need_input { succeeds }
   claim if csv.LineReader.add_line returned :row and is_blank(@rows.row) { succeeds }
   claim if old @columns is some(columns) and has_new_row(@rows) {
-    succeeds == is_readable(@rows.row, columns)
+    succeeds == is_readable(@rows.row, columns, @format)
       and if succeeds {
         @sightings.last() is some(added)
-          and says(@rows.row, columns, added)
+          and says(@rows.row, columns, @format, added)
           and @sightings == old @sightings + [added]
       }
   } else {
@@ -193,13 +198,13 @@ fn column_key(name: Str) -> Text { unpadded(name).lower_ascii() }
 
 fn is_blank(cells: [Text]) -> Bool { cells.all(cell => unpadded(cell).is_empty()) }
 
-fn is_time(cell: Str) -> Bool { time.parse(unpadded(cell)) is not none }
+fn is_time(cell: Str, format: Format) -> Bool { times.is_time(unpadded(cell), format.offset) }
 
 const cell_ends = ascii_set(",\n")
 
 // Two stray quotes, such as ditto marks, make one cell of all that's between them. That's valid
 // CSV, but unlike a note of several lines, such a cell holds a whole row's commas, and a time.
-fn hides_a_fix(cells: [Text]) -> Bool {
+fn hides_a_fix(cells: [Text], format: Format) -> Bool {
   claim if result {
     any cell in cells { cell.has('\n') }
   }
@@ -207,10 +212,19 @@ fn hides_a_fix(cells: [Text]) -> Bool {
   for cell in cells {
     if not cell.has('\n') { continue }
     pieces = cell.split_in(cell_ends)
-    if pieces.size > cells.size and pieces.any(is_time) { return true }
+    if pieces.size > cells.size and pieces.any(piece => is_time(piece, format)) { return true }
   }
 
   false
+}
+
+// A column may be named by a shortened time, unless a line ending shows that a fix has been
+// reached.
+fn runs_into_a_fix(header: [Text], format: Format) -> Bool {
+  has_line_end = header.any(cell => cell.chars.any(is_line_end))
+  header.any(cell => time.parse(unpadded(cell)) is not none)
+    or (has_line_end and header.any(cell => is_time(cell, format)))
+    or hides_a_fix(header, format)
 }
 
 spec fn are_columns_of(columns: Columns, header: [Text], headings: Headings) -> Bool {
@@ -238,7 +252,7 @@ fn read_header(cells: [Text], format: Format, line: Int) -> Columns {
     count: keys.size,
   }
 
-  if cells.any(cell => is_time(cell)) or hides_a_fix(cells) {
+  if runs_into_a_fix(cells, format) {
     message = "the header runs on into a fix, so check its quotes and its line ending"
     fail BadLine { line, message }
   }
@@ -260,19 +274,19 @@ fn find_column(keys: [Text], name: Str, line: Int) -> Size {
     else fail BadLine { line, message: "the header has no column called \"{name}\"" }
 }
 
-spec fn says(cells: [Text], columns: Columns, sighting: Sighting) -> Bool {
+spec fn says(cells: [Text], columns: Columns, format: Format, sighting: Sighting) -> Bool {
   cells.size == columns.count
     and unpadded(cells[columns.animal]) == sighting.animal
-    and time.parse(unpadded(cells[columns.time])) == sighting.time
+    and times.parse(unpadded(cells[columns.time]), format.offset) == sighting.time
     and is_written_number(unpadded(cells[columns.x]), sighting.point.x)
     and is_written_number(unpadded(cells[columns.y]), sighting.point.y)
 }
 
-spec fn is_readable(cells: [Text], columns: Columns) -> Bool {
+spec fn is_readable(cells: [Text], columns: Columns, format: Format) -> Bool {
   cells.size == columns.count
-    and not hides_a_fix(cells)
+    and not hides_a_fix(cells, format)
     and is_name(unpadded(cells[columns.animal]))
-    and time.is_valid_timestamp(unpadded(cells[columns.time]))
+    and times.parse(unpadded(cells[columns.time]), format.offset) is not none
     and geometry.parse_coordinate(unpadded(cells[columns.x])) is not none
     and geometry.parse_coordinate(unpadded(cells[columns.y])) is not none
 }
@@ -282,13 +296,14 @@ fn is_name(text: Str) -> Bool {
 }
 
 fn read_row(cells: [Text], columns: Columns, format: Format, line: Int) -> (Str, Fix) {
-  claim succeeds == is_readable(cells, columns)
+  claim succeeds == is_readable(cells, columns, format)
   claim if succeeds {
     (animal, fix) = result
-    says(cells, columns, Sighting { animal, time: fix.time, point: fix.point }) and fix.line == line
+    says(cells, columns, format, Sighting { animal, time: fix.time, point: fix.point })
+      and fix.line == line
   }
 
-  if hides_a_fix(cells) {
+  if hides_a_fix(cells, format) {
     message = "a quoted cell runs on into another fix, so look for a stray quote"
     fail BadLine { line, message }
   }
@@ -306,12 +321,7 @@ fn read_row(cells: [Text], columns: Columns, format: Format, line: Int) -> (Str,
   }
 
   time_text = unpadded(cells[columns.time])
-  moment = time.parse(time_text) else fail bad_cell(
-    line,
-    format.headings.time,
-    time_text,
-    "a time with its offset from UTC, such as 2026-05-01T06:30:00Z",
-  )
+  moment = times.parse(time_text, format.offset) else fail bad_time(line, time_text, format)
   x = read_coordinate(cells[columns.x], format.headings.x, line)
   y = read_coordinate(cells[columns.y], format.headings.y, line)
   (animal, Fix { time: moment, point: Point { x, y }, line })
@@ -320,6 +330,21 @@ fn read_row(cells: [Text], columns: Columns, format: Format, line: Int) -> (Str,
 fn read_coordinate(cell: Str, column: Str, line: Int) -> Coordinate {
   geometry.parse_coordinate(unpadded(cell))
     else fail bad_cell(line, column, cell, geometry.coordinate_rule)
+}
+
+fn bad_time(line: Int, cell: Str, format: Format) -> BadLine {
+  column = format.headings.time
+  if format.offset is not none {
+    return bad_cell(line, column, cell, "a date and a time, such as 2026-05-01 06:30:00")
+  }
+
+  expected = "a time with its offset from UTC, such as 2026-05-01T06:30:00Z"
+  var problem = bad_cell(line, column, cell, expected)
+  if is_time(cell, format) {
+    problem.message.add("; use --offset for times that have none")
+  }
+
+  problem
 }
 
 fn bad_cell(line: Int, column: Str, cell: Str, expected: Str) -> BadLine {

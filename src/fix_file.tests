@@ -167,19 +167,20 @@ test "whatever is in the notes, every fix is read or the file is refused" {
   // One is in the header, and two are beside fixes.
   notes = [each(Note.all), each(Note.all), each(Note.all)]
   column = each(0..=4)
+  (ending, offset) = each((":00Z", none), ("Z", none), (":00", some("Z")), ("", some("-07:00")))
   var file = ""
   for at, note in notes {
     var cells: List<Text> = if at == 0 {
       ["animal", "time", "x", "y"]
     } else {
-      ["elk", "2026-05-01T0{at}:00:00Z", "{at}", "0"]
+      ["elk", "2026-05-01T0{at}:00{ending}", "{at}", "0"]
     }
 
     cells.insert(column, note.text)
     file.add(cells.join(",") + "\n")
   }
 
-  fixes = summary(file) catch BadLine(_) {
+  fixes = summary(file, Format { offset: offset.map(text => Offset(text)) }) catch BadLine(_) {
     expect notes.any(note => not note.is_sound)
     return
   }
@@ -221,4 +222,33 @@ test "a message calls a named column by its name" {
     == `1: the header has more than one column called "North"`
   expect mistake("tag,when,y,north\nelk,2026-05-01T06:00:00Z,1,far", renamed)
     .starts_with("2: North should be")
+}
+
+test "a time that only lacks an offset is refused with a hint" {
+  text = each("2026-05-01 06:00", "2026-05-01T06:00:00.5")
+  expect mistake(header + "elk,{text},1,2").ends_with("; use --offset for times that have none")
+  expect mistake(header + "elk,2026-05-01,1,2").ends_with(`but is "2026-05-01"`)
+  expect mistake(header + "elk,2026-05-01,1,2", Format { offset: "Z" })
+    == `2: time should be a date and a time, such as 2026-05-01 06:30:00, but is "2026-05-01"`
+}
+
+test "swallowed rows are refused, whichever form their times have" {
+  hidden = "2026-05-01 06:30" + each("", "Z", "-07", ":00", ":00.000")
+  format = each(Format {}, Format { offset: "-07:00" })
+  file = "animal,time,x,y,note\nelk,2026-05-01T06:00:00Z,0,0,\"\nelk,{hidden},50,0,\""
+  expect mistake(file, format).ends_with("look for a stray quote")
+  line_end = each("\u{2028}", "\u{85}", "\u{c}")
+  expect mistake("animal,time,x,y,note{line_end}elk,{hidden},0,0,limping", format)
+    .starts_with("1: the header runs on into a fix")
+}
+
+test "a swallowed row is refused even at a leap second in local time" {
+  file = "animal,time,x,y,note\nelk,2016-12-31 16:00,0,0,\"\nelk,2016-12-31 16:59:60,50,0,\""
+  expect mistake(file, Format { offset: "-07:00" }).ends_with("look for a stray quote")
+}
+
+test "a column can be named by a shortened time, but not by a full one" {
+  name = each("2026-05-01 06:00", "2026-05-01T06:00Z", "2026-05-01 06:00:00")
+  expect summary("animal,time,x,y,{name}\nelk,2026-05-01T06:00:00Z,1,2,").size == 1
+  expect mistake("animal,time,x,y,2026-05-01T06:00:00Z").starts_with("1: the header runs on")
 }

@@ -8,6 +8,7 @@ import system
 import ./fix_file { Format, Headings }
 import ./report
 import ./script
+import ./times
 import ./tracks { Track, are_tracks_of }
 
 // Prints each animal's visits to the zones of a script.
@@ -19,6 +20,7 @@ data Options {
   time: Text = "time",      // the column that has the time
   x: Text = "x",            // the column that has the x coordinate
   y: Text = "y",            // the column that has the y coordinate
+  offset: times.Offset?,    // Z or an offset from UTC such as -07:00, for times that have none
 }
   where Headings { animal, time, x, y }.are_filled_in(), "a column's name can't be empty",
     Headings { animal, time, x, y }.are_distinct(),
@@ -30,11 +32,12 @@ Options is cli.Cli {
   animal as "--animal NAME",
   time as "--time NAME",
   x as "--x NAME",
-  y as "--y NAME"
+  y as "--y NAME",
+  offset as "--offset OFFSET"
 }
 
 fn Options.format(self) -> Format {
-  Format { headings: Headings { animal: @animal, time: @time, x: @x, y: @y } }
+  Format { headings: Headings { animal: @animal, time: @time, x: @x, y: @y }, offset: @offset }
 }
 
 fn read_script(file: cli.File) -> script.Script {

@@ -15,6 +15,14 @@ fn with_tool(scene: fn()) {
   })
 }
 
+// The run ended with this code, and printed nothing but one line about its mistake.
+fn is_refused(run: CommandResult, code: Int, words: Str) -> Bool {
+  run.exit_code == code
+    and run.stdout == ""
+    and run.stderr.contains(words)
+    and run.stderr.lines().size == 1
+}
+
 test "the example's visits are printed, from a file or standard input" with scenarios {
   stdout = """
     animal  zone      first                 last                  duration  fixes
@@ -181,8 +189,7 @@ test "an empty name, or one column for two of the four, is a wrong argument" wit
       ("--y ' animal'", "a column of their own"),
       ("--animal id --time ID", "a column of their own"),
     ] {
-      ended = run_command("{options} zones fixes")
-      expect ended.exit_code == 2 and ended.stdout == "" and ended.stderr.contains(message)
+      expect is_refused(run_command("{options} zones fixes"), 2, message)
     }
   })
 }
@@ -219,5 +226,43 @@ test "damaged input doesn't crash or hang the program" (
 
     tracks = reader.finish() catch fix_file.BadLine(_) { return 0 }
     report.as_table(report.rows(zones, tracks)).size
+  })
+}
+
+test "--offset applies to the times that have none, and the report is in UTC" with scenarios {
+  input = """
+    animal,time,x,y
+    elk,2026-04-30 23:00,1,1
+    elk,2026-05-01T06:00:00Z,1,1
+     ,\u{20}
+    elk,2026-05-01T09:30+02:00,2,2
+    elk,2026-05-01T02:30:00,3,3
+    elk,2026-05-01 04:30:01,4,4
+    """
+  stdout = """
+    animal,zone,first,last,seconds,fixes
+    elk,den,2026-05-01T06:00:00Z,2026-05-01T09:30:00Z,12600,3
+    elk,den,2026-05-01T11:30:01Z,2026-05-01T11:30:01Z,0,1
+
+    """
+  with_tool(() => {
+    write_file("den", "max_gap = 2h  zone den = circle((0, 0), 50)")
+    expect run_command("--csv --offset -07:00 den -", input: input) == CommandResult { stdout }
+    expect is_refused(run_command("den -", input: input), 1, "--offset")
+    for wrong in ["''", "UTC", "7", "-7", ".5Z", "+24:00"] {
+      expect is_refused(run_command("--offset {wrong} den -", input: input), 2, "--offset")
+    }
+  })
+}
+
+test "stray quotes are refused among times that have no offset" with scenarios {
+  input = """
+    animal,time,x,y,note
+    elk,2026-05-01 06:00,1,1,"
+    elk,2026-05-01 06:30,900,900,"
+    elk,2026-05-01 07:00,2,2,
+    """
+  with_tool(() => {
+    expect is_refused(run_command("--csv --offset Z zones -", input: input), 1, "quote")
   })
 }

@@ -1,0 +1,40 @@
+// Reads a fix's time, which may leave out its seconds, its offset from UTC, or both.
+import time
+
+// An offset from UTC, as it's written at the end of a time.
+pub type Offset = Text where is_offset(it), "has to be Z or an offset from UTC, such as -07:00"
+
+fn is_offset(text: Str) -> Bool {
+  starts_an_offset(text) and time.parse("2000-01-01T00:00:00" + text) is not none
+}
+
+fn starts_an_offset(text: [u8]) -> Bool { text.first() is some('Z' | 'z' | '+' | '-') }
+
+const end_of_minutes = "2026-05-01T06:30".size
+
+fn with_seconds(text: [u8]) -> List<u8> {
+  if text.size < end_of_minutes { return copy text }
+  rest = text[end_of_minutes..]
+  if rest.is_empty() or starts_an_offset(rest) {
+    concat([text[..end_of_minutes], ":00", rest])
+  } else {
+    copy text
+  }
+}
+
+// `offset` is for a time that has none of its own.
+pub fn parse(text: Str, offset: Offset?) -> Moment? {
+  // A time that's written in full means what it says, whatever the offset.
+  claim if time.parse(text) is some(moment) { result == moment }
+
+  if time.parse(text) is some(moment) { return moment }
+  var full = with_seconds(text)
+  if time.parse(full) is some(moment) { return moment }
+  full.extend(try offset)
+  time.parse(full)
+}
+
+// Whether this is a time in any of its forms, even one that lacks an offset that wasn't given.
+pub fn is_time(text: Str, offset: Offset?) -> Bool {
+  parse(text, offset) is not none or parse(text, "Z") is not none
+}

@@ -1,0 +1,58 @@
+fn in_utc(text: Str, offset: Offset?) -> Text {
+  moment = parse(text, offset) else return "refused"
+  time.Timestamp.of(moment).text()
+}
+
+test "a time's own offset wins, with or without its seconds" {
+  text =
+    "2026-05-01" + each("T", "t", " ") + each("08:30", "08:30:00") + each("+02:00", "+0200", "+02")
+  expect in_utc(text, none) == "2026-05-01T06:30:00Z"
+  expect in_utc(text, "-07:00") == "2026-05-01T06:30:00Z"
+  expect in_utc("2026-05-01T06:30" + each("Z", "z", "-00:00"), "-07:00") == "2026-05-01T06:30:00Z"
+}
+
+test "a time with no offset takes the one that's given, or is refused" {
+  text = each("2026-04-30 23:30", "2026-04-30T23:30:00", "2026-04-30 23:30:00.000")
+  expect in_utc(text, "-07:00") == "2026-05-01T06:30:00Z"
+  expect in_utc(text, "+0545") == "2026-04-30T17:45:00Z"
+  expect in_utc(text, "z") == "2026-04-30T23:30:00Z"
+  expect in_utc(text, none) == "refused"
+}
+
+test "the given offset decides what's a leap second, and what's in the years 0 to 9999" {
+  expect in_utc("2016-12-31 16:59:60", "-07:00") == "2017-01-01T00:00:00Z"
+  expect in_utc("2016-12-31 23:59:60", "-07:00") == "refused"
+  expect in_utc("9999-12-31 23:59", "-00:01") == "refused"
+  expect in_utc("0000-01-01 00:00", "+00:01") == "refused"
+}
+
+test "nothing but the seconds and the offset can be left out" {
+  text = each(
+    "",
+    "2026-05-01",
+    "2026-05-01Z",
+    "2026-05-01-07:00",
+    "2026-05-01T06",
+    "2026-05-01T06-07",
+    "2026-05-01T06:3",
+    "2026-05-01T06:3é",
+    "2026-05-01T06:30:",
+    "2026-05-01T06:30:0",
+    "2026-05-01T06:30.5",
+    "2026-05-01T06:30.5Z",
+    "2026-05-01T06:30:00.",
+    "2026-05-01T06:30+",
+    "2026-05-01T06:30+25:00",
+    "2026-02-30T06:30",
+  )
+  expect in_utc(text, none) == "refused"
+  expect in_utc(text, "Z") == "refused"
+  expect in_utc(text, "-07:00") == "refused"
+}
+
+test "an offset is spelled as a time's own is, and holds nothing else" {
+  expect is_offset(each("Z", "z", "-07:00", "+0545", "+02", "-00:00", "+23:59"))
+  expect not is_offset(
+    each("", "UTC", "07:00", "-7", "+24:00", "-07:60", ".5Z", ":00Z", " Z", "Z ")
+  )
+}
