@@ -31,7 +31,8 @@ pub fn Headings.are_distinct(self) -> Bool {
 // How a file writes its fixes.
 pub data Format {
   headings: Headings = Headings {},
-  offset: Offset? = none,  // This is for the times that have none of their own.
+  offset: Offset? = none,      // This is for the times that have none of their own.
+  skips_failed: Bool = false,  // A row with no position is counted, and not refused.
 }
 
 // The position of each column that we need. A file may have others.
@@ -43,9 +44,20 @@ pub type Reader {
   rows: csv.LineReader,
   columns: Columns?,  // This is none until the header has been read.
   by_animal: Map<Text, List<Fix>>,
-  pub readonly sightings: ProofOnly<List<Sighting>>,  // What each row so far has said.
+  failed_by_animal: Map<Text, Int>,
+  pub readonly sightings: ProofOnly<List<Sighting>>,  // What each real fix so far has said.
+  pub readonly failures: ProofOnly<List<Text>>,       // The animal of each failed fix so far.
 }
   claim are_grouped(@by_animal, @sightings)
+  claim every animal: Text {
+    (@failed_by_animal.get(animal) else 0) == @failures.count_of(animal)
+      and (@by_animal.get(animal)?.size else 0) == count_sightings(@sightings, animal)
+  }
+  claim every _, failed in @failed_by_animal { failed > 0 }
+
+spec fn count_sightings(sightings: [Sighting], animal: Text) -> Int {
+  sightings.count(sighting => sighting.animal == animal)
+}
 
 spec fn are_grouped(by_animal: Map<Text, List<Fix>>, sightings: [Sighting]) -> Bool {
   is_none_made_up = every animal, fixes in by_animal {
@@ -64,11 +76,19 @@ spec fn are_grouped(by_animal: Map<Text, List<Fix>>, sightings: [Sighting]) -> B
 
 pub fn Reader.new(format: Format = Format {}) -> Reader {
   claim result.format == format
-  claim result.columns is none and result.sightings.size == 0
+  claim result.columns is none and result.sightings.size == 0 and result.failures.size == 0
 
   var rows = csv.line_reader(',')
   rows.max_row_bytes = system.no_limit
-  Reader { format, rows, columns: none, by_animal: Map(), sightings: proof_only([]) }
+  Reader {
+    format,
+    rows,
+    columns: none,
+    by_animal: Map(),
+    failed_by_animal: Map(),
+    sightings: proof_only([]),
+    failures: proof_only([]),
+  }
 }
 
 spec fn has_new_row(rows: csv.LineReader) -> Bool {
@@ -86,13 +106,23 @@ pub fn Reader.add_line(edit self, line: [u8]) {
   claim if csv.LineReader.add_line returned :row and is_blank(@rows.row) { succeeds }
   claim if old @columns is some(columns) and has_new_row(@rows) {
     succeeds == is_readable(@rows.row, columns, @format)
-      and if succeeds {
-        @sightings.last() is some(added)
-          and says(@rows.row, columns, @format, added)
-          and @sightings == old @sightings + [added]
-      }
+  }
+
+  // A row that's taken is either used or counted as failed.
+  claim if old @columns is some(columns) and has_new_row(@rows) and succeeds {
+    if has_no_position(@rows.row, columns) {
+      @sightings == old @sightings
+        and @failures.last() is some(added)
+        and added == unpadded(@rows.row[columns.animal])
+        and @failures == old @failures + [added]
+    } else {
+      @failures == old @failures
+        and @sightings.last() is some(added)
+        and says(@rows.row, columns, @format, added)
+        and @sightings == old @sightings + [added]
+    }
   } else {
-    @sightings == old @sightings
+    @sightings == old @sightings and @failures == old @failures
   }
 
   // The first row that isn't blank is the header, and it names the columns for good.
@@ -107,13 +137,55 @@ pub fn Reader.add_line(edit self, line: [u8]) {
     :invalid(kind) => fail bad_csv(@rows, kind)
     :row if is_blank(@rows.row) => {}
     :row => if @columns is some(columns) {
-      (animal, fix) = read_row(@rows.row, columns, @format, @rows.line)
-      @by_animal.get_or_insert(animal, []).push(fix)
-      @sightings = proof_only(@sightings + [Sighting { animal, time: fix.time, point: fix.point }])
+      match read_row(@rows.row, columns, @format, @rows.line) {
+        (animal, some(fix)) => {
+          @by_animal.get_or_insert(animal, []).push(fix)
+          @sightings =
+            proof_only(@sightings + [Sighting { animal, time: fix.time, point: fix.point }])
+        }
+        (animal, none) => {
+          @failed_by_animal.get_or_insert(animal, 0) += 1
+          @failures = proof_only(@failures + [Text(animal)])
+        }
+      }
     } else {
       @columns = read_header(@rows.row, @format, @rows.line)
     }
   }
+}
+
+// How many of an animal's rows had no position. Both numbers include repeats.
+pub data Tally { animal: Text, failed: Int, rows: Int }
+
+// Whether there's one true tally for each animal that has failed fixes, in order of their names.
+pub spec fn are_tallies_of(tallies: [Tally], failures: [Text], sightings: [Sighting]) -> Bool {
+  is_each_true = every tally in tallies {
+    tally.failed > 0
+      and tally.failed == failures.count_of(tally.animal)
+      and tally.rows == tally.failed + count_sightings(sightings, tally.animal)
+  }
+
+  is_none_missing = every animal in failures {
+    any tally in tallies { tally.animal == animal }
+  }
+
+  are_sorted = every later in 0..tallies.size {
+    every earlier in 0..later { tallies[earlier].animal < tallies[later].animal }
+  }
+
+  is_each_true and is_none_missing and are_sorted
+}
+
+pub fn Reader.tallies(self) -> List<Tally> {
+  claim are_tallies_of(result, @failures, @sightings)
+
+  var all = List<Tally>()
+  for animal, failed in @failed_by_animal {
+    all.push(Tally { animal, failed, rows: failed + (@by_animal.get(animal)?.size else 0) })
+  }
+
+  all.sort_by(tally => tally.animal[..])
+  all
 }
 
 // Returns the tracks in order of the animals' names.
@@ -287,20 +359,37 @@ spec fn is_readable(cells: [Text], columns: Columns, format: Format) -> Bool {
     and not hides_a_fix(cells, format)
     and is_name(unpadded(cells[columns.animal]))
     and times.parse(unpadded(cells[columns.time]), format.offset) is not none
-    and geometry.parse_coordinate(unpadded(cells[columns.x])) is not none
-    and geometry.parse_coordinate(unpadded(cells[columns.y])) is not none
+    and if has_no_position(cells, columns) {
+      format.skips_failed
+    } else {
+      geometry.parse_coordinate(unpadded(cells[columns.x])) is not none
+        and geometry.parse_coordinate(unpadded(cells[columns.y])) is not none
+    }
 }
+
+spec fn has_no_position(cells: [Text], columns: Columns) -> Bool {
+  cells.size == columns.count
+    and unpadded(cells[columns.x]) is "" | "NA" | "Na" | "nA" | "na"
+    and unpadded(cells[columns.y]) is "" | "NA" | "Na" | "nA" | "na"
+}
+
+fn is_missing(text: Str) -> Bool { text.is_empty() or text.equals_no_case_ascii("NA") }
 
 fn is_name(text: Str) -> Bool {
   not text.is_empty() and not text.chars.any(c => c.is_unsafe_to_print())
 }
 
-fn read_row(cells: [Text], columns: Columns, format: Format, line: Int) -> (Str, Fix) {
+// Returns the row's animal and its fix, which is none if it failed.
+fn read_row(cells: [Text], columns: Columns, format: Format, line: Int) -> (Str, Fix?) {
   claim succeeds == is_readable(cells, columns, format)
   claim if succeeds {
-    (animal, fix) = result
-    says(cells, columns, format, Sighting { animal, time: fix.time, point: fix.point })
-      and fix.line == line
+    (animal, found) = result
+    animal == unpadded(cells[columns.animal])
+      and (found is none) == has_no_position(cells, columns)
+      and if found is some(fix) {
+        says(cells, columns, format, Sighting { animal, time: fix.time, point: fix.point })
+          and fix.line == line
+      }
   }
 
   if hides_a_fix(cells, format) {
@@ -322,6 +411,11 @@ fn read_row(cells: [Text], columns: Columns, format: Format, line: Int) -> (Str,
 
   time_text = unpadded(cells[columns.time])
   moment = times.parse(time_text, format.offset) else fail bad_time(line, time_text, format)
+  if is_missing(unpadded(cells[columns.x])) and is_missing(unpadded(cells[columns.y])) {
+    if format.skips_failed { return (animal, none) }
+    fail BadLine { line, message: "this fix has no position; use --skip-failed to skip such rows" }
+  }
+
   x = read_coordinate(cells[columns.x], format.headings.x, line)
   y = read_coordinate(cells[columns.y], format.headings.y, line)
   (animal, Fix { time: moment, point: Point { x, y }, line })

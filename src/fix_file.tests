@@ -48,6 +48,8 @@ test "a row that can't be read exactly is refused, with its line" {
   expect mistake(header + "elk,2026-05-01T07:00:00Z,1")
     == "2: expected 4 cells, as in the header, but found 3"
   expect mistake(header + "elk,2026-05-01T07:00:00Z,,")
+    == "2: this fix has no position; use --skip-failed to skip such rows"
+  expect mistake(header + "elk,2026-05-01T07:00:00Z,,2")
     == "2: x should be {geometry.coordinate_rule}, but is \"\""
   expect mistake(header + "elk,2026-05-01T07:00:00Z,1,0.0000000001").starts_with("2: y should be")
   expect mistake(header + "elk,2026-05-01T07:00:00,1,2").starts_with("2: time should be")
@@ -251,4 +253,34 @@ test "a column can be named by a shortened time, but not by a full one" {
   name = each("2026-05-01 06:00", "2026-05-01T06:00Z", "2026-05-01 06:00:00")
   expect summary("animal,time,x,y,{name}\nelk,2026-05-01T06:00:00Z,1,2,").size == 1
   expect mistake("animal,time,x,y,2026-05-01T06:00:00Z").starts_with("1: the header runs on")
+}
+
+const skipping = Format { skips_failed: true }
+
+test "a fix has failed if its x and y are each empty or NA, in any case" {
+  position = each("", " ", "NA", "na", "\u{a0}nA ") + "," + each("", `""`, "Na", " NA")
+  file = header + "elk,2026-05-01T06:00:00Z,{position}\nelk,2026-05-01T06:00:00Z,1,2"
+  expect summary(file, skipping) == ["elk 2026-05-01T06:00:00.000Z (1, 2) line 3"]
+  expect mistake(file).starts_with("2: this fix has no position; use --skip-failed")
+}
+
+test "a row that's wrong in any other way isn't skipped" {
+  for (row, start) in [
+    ("elk,2026-05-01T06:00:00Z,NA,2", "2: x should be"),
+    ("elk,2026-05-01T06:00:00Z,1,", "2: y should be"),
+    ("elk,2026-05-01T06:00:00Z,NaN,NaN", "2: x should be"),
+    ("elk,2026-05-01T06:00:00Z,N/A,", "2: x should be"),
+    (",2026-05-01T06:00:00Z,,", "2: animal should be"),
+    ("elk,,,", "2: time should be"),
+    ("elk,2026-05-01 06:00,NA,NA", "2: time should be"),
+    ("elk,2026-05-01T06:00:00Z,", "2: expected 4 cells"),
+  ] {
+    expect mistake(header + row, skipping).starts_with(start)
+  }
+}
+
+test "stray quotes are refused in and around failed fixes" {
+  (first, second) = (each("1,2", "NA,NA"), each("1,2", ","))
+  file = "animal,time,x,y,note\nelk,2026-05-01T06:00Z,{first},\"\nelk,2026-05-01T07:00Z,{second},\""
+  expect mistake(file, skipping).ends_with("look for a stray quote")
 }

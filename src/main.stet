@@ -5,7 +5,7 @@ import cli
 import io
 import scan
 import system
-import ./fix_file { Format, Headings }
+import ./fix_file { Format, Headings, Tally, are_tallies_of }
 import ./report
 import ./script
 import ./times
@@ -13,14 +13,15 @@ import ./tracks { Track, are_tracks_of }
 
 // Prints each animal's visits to the zones of a script.
 data Options {
-  script: cli.File,         // the zones, and how long a collar may be silent
-  fixes: cli.FileOrDash,    // CSV with a row for each fix, or - for standard input
-  csv: Bool,                // print CSV in place of a table
+  script: cli.File,  // the zones, and how long a collar may be silent
+  fixes: cli.FileOrDash,  // CSV with a row for each fix, or - for standard input
+  csv: Bool,  // print CSV in place of a table
   animal: Text = "animal",  // the column that names the animal
-  time: Text = "time",      // the column that has the time
-  x: Text = "x",            // the column that has the x coordinate
-  y: Text = "y",            // the column that has the y coordinate
-  offset: times.Offset?,    // Z or an offset from UTC such as -07:00, for times that have none
+  time: Text = "time",  // the column that has the time
+  x: Text = "x",  // the column that has the x coordinate
+  y: Text = "y",  // the column that has the y coordinate
+  offset: times.Offset?,  // Z or an offset from UTC such as -07:00, for times that have none
+  skip_failed: Bool,  // count the rows whose x and y are empty or NA, in place of refusing them
 }
   where Headings { animal, time, x, y }.are_filled_in(), "a column's name can't be empty",
     Headings { animal, time, x, y }.are_distinct(),
@@ -37,7 +38,11 @@ Options is cli.Cli {
 }
 
 fn Options.format(self) -> Format {
-  Format { headings: Headings { animal: @animal, time: @time, x: @x, y: @y }, offset: @offset }
+  Format {
+    headings: Headings { animal: @animal, time: @time, x: @x, y: @y },
+    offset: @offset,
+    skips_failed: @skip_failed,
+  }
 }
 
 fn read_script(file: cli.File) -> script.Script {
@@ -53,18 +58,22 @@ fn read_script(file: cli.File) -> script.Script {
   script.parse(io.read_text(file.path()))
 }
 
-fn read_tracks(file: cli.FileOrDash, format: Format) -> List<Track> {
-  // No line that's refused is passed over, and the tracks hold every row that was read.
+data Collars { tracks: List<Track>, tallies: List<Tally> }
+
+fn read_collars(file: cli.FileOrDash, format: Format) -> Collars {
+  // No line that's refused is passed over, and every row that was read is in a track or a tally.
   claim if succeeds { fix_file.Reader.add_line never failed }
   claim if succeeds {
     last fix_file.Reader.finish(finished) returned _
       and finished.format == format
-      and are_tracks_of(result, finished.sightings)
+      and are_tracks_of(result.tracks, finished.sightings)
+      and are_tallies_of(result.tallies, finished.failures, finished.sightings)
   }
 
   var reader = fix_file.Reader(format)
   io.reader_or_stdin(file.path()).each_line(line => reader.add_line(line))
-  reader.finish()
+  tallies = reader.tallies()
+  Collars { tracks: reader.finish(), tallies }
 }
 
 spec fn is_laid_out(text: [u8], rows: [report.Row], is_csv: Bool) -> Bool {
@@ -75,22 +84,29 @@ spec fn is_laid_out(text: [u8], rows: [report.Row], is_csv: Bool) -> Bool {
   }
 }
 
-fn make_report(options: Options) -> Text {
+data Findings { report: Text, tallies: List<Tally> }
+
+fn make_report(options: Options) -> Findings {
   // No fix is read until the whole script, and so every polygon, has been accepted.
-  claim before read_tracks(_, _) { script.parse returned _ }
-  claim never uses Stdin except [read_tracks]
-  claim never uses files except [read_script, read_tracks]
+  claim before read_collars(_, _) { script.parse returned _ }
+  claim never uses Stdin except [read_collars]
+  claim never uses files except [read_script, read_collars]
 
   // The report is made from those two files, in the layout that was asked for.
   claim if succeeds {
     last read_script(options.script) returned script_read
-      and last read_tracks(options.fixes, options.format()) returned tracks_read
-      and is_laid_out(result, report.rows_for(script_read, tracks_read), options.csv)
+      and last read_collars(options.fixes, options.format()) returned collars_read
+      and is_laid_out(result.report, report.rows_for(script_read, collars_read.tracks), options.csv)
+      and result.tallies == collars_read.tallies
   }
 
   zones = read_script(options.script)
-  rows = report.rows(zones, read_tracks(options.fixes, options.format()))
-  if options.csv { report.as_csv(rows) } else { report.as_table(rows) }
+  Collars { tracks, tallies } = take read_collars(options.fixes, options.format())
+  rows = report.rows(zones, tracks)
+  Findings {
+    report: if options.csv { report.as_csv(rows) } else { report.as_table(rows) },
+    tallies,
+  }
 }
 
 fn main() -> u8 {
@@ -101,13 +117,13 @@ fn main() -> u8 {
 
   // The report is printed whole, with nothing else, unless the exit code says otherwise.
   claim if result == 0 and cli.read<Options> never failed {
-    last make_report(_) returned text and io.printed() == text
+    last make_report(_) returned made and io.printed() == made.report
   }
 
   claim if make_report failed _ { result != 0 and io.printed() == "" }
 
   options = cli.read<Options>("geofence") catch e { return cli.report(e) }
-  output = make_report(options) catch failure {
+  findings = make_report(options) catch failure {
     return match failure {
       scan.ParseError(e) => {
         // This may take several lines.
@@ -122,8 +138,12 @@ fn main() -> u8 {
     }
   }
 
-  io.with_stdout(add => add(output)) catch e {
+  io.with_stdout(add => add(findings.report)) catch e {
     return io.report(3, "geofence: the report is incomplete: {e}")
+  }
+
+  for Tally { animal, failed, rows } in findings.tallies {
+    io.print_error("geofence: {animal}: {failed} of {rows} rows had no position")
   }
 
   0

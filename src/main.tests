@@ -266,3 +266,45 @@ test "stray quotes are refused among times that have no offset" with scenarios {
     expect is_refused(run_command("--csv --offset Z zones -", input: input), 1, "quote")
   })
 }
+
+const with_failures = """
+  animal,time,x,y
+  wolf,2026-05-01T06:00:00Z,,
+  elk,2026-05-01T06:00:00Z,1,1
+  elk,2026-05-01T06:00:00Z,NA,NA
+  elk,2026-05-01T07:00:00Z,,na
+  elk,2026-05-01T08:00:00Z,,
+  elk,2026-05-01T08:00:00Z,,
+  elk,2026-05-01T09:00:00Z,2,2
+  bear,2026-05-01T09:00:00Z,99,0
+
+  """
+
+test "failed fixes are silence, and each collar's are counted" with scenarios {
+  stdout = """
+    animal,zone,first,last,seconds,fixes
+    elk,den,2026-05-01T06:00:00Z,2026-05-01T06:00:00Z,0,1
+    elk,den,2026-05-01T09:00:00Z,2026-05-01T09:00:00Z,0,1
+
+    """
+  stderr = """
+    geofence: elk: 4 of 6 rows had no position
+    geofence: wolf: 1 of 1 rows had no position
+
+    """
+  with_tool(() => {
+    write_file("den", "max_gap = 2h  zone den = circle((0, 0), 50)")
+    expect run_command("--csv --skip-failed den -", input: with_failures)
+      == CommandResult { stdout, stderr }
+  })
+}
+
+test "a run that's refused prints no counts" with scenarios {
+  with_tool(() => {
+    expect is_refused(run_command("zones -", input: with_failures), 1, "--skip-failed")
+    write_file("half", with_failures + ",,,\nelk,2026-05-01T07:00:00Z,900,NA")
+    expect is_refused(run_command("--skip-failed zones half"), 1, "half:11: y should be")
+    write_file("torn", with_failures + "bear,2026-05-01T09:00:00Z,0,0")
+    expect is_refused(run_command("--skip-failed zones torn"), 1, "at the same time")
+  })
+}

@@ -34,6 +34,11 @@ diff expected out
 cat fixes | expect_exit 0 "$PROGRAM" zones -
 diff expected out
 
+# The counts of failed fixes follow the report, even when both go to one place.
+{ cat fixes; echo 'fox,2026-05-01T06:30:00Z,NA,NA'; } > export
+"$PROGRAM" --skip-failed zones export > both 2>&1
+{ cat expected; echo 'geofence: fox: 1 of 3 rows had no position'; } | diff - both
+
 # Nothing writes to this pipe, so the program would hang if it tried to read the fixes.
 mkfifo silent
 echo 'max_gap = 1h  zone tie = polygon((0, 0), (9, 9), (9, 0), (0, 9))' > tie
@@ -45,6 +50,8 @@ expect_text err 'no such file or folder'
 
 if [ -w /dev/full ]; then
   expect_exit 3 sh -c '"$PROGRAM" zones fixes > /dev/full'
+  expect_exit 3 sh -c '"$PROGRAM" --skip-failed zones export > /dev/full'
+  if grep 'had no position' err; then exit 1; fi
 fi
 
 expect_exit 0 "$PROGRAM" --help
