@@ -14,6 +14,29 @@ pub Point is Shown {
   }
 }
 
+// A fix's coordinate has 20 decimal places, so it divides each billionth into this many steps.
+pub const fine_steps = 100_000_000_000
+pub type Excess = Int where 0 <= it < fine_steps
+
+// This is `excess` steps above `floor`. Nearly every test is settled by `floor` alone.
+pub data FineCoordinate { floor: Coordinate, excess: Excess }
+  where floor < 1_000_000_000 or excess == 0
+
+pub fn FineCoordinate.at(floor: Coordinate) -> FineCoordinate {
+  FineCoordinate { floor, excess: 0 }
+}
+
+pub spec fn FineCoordinate.units(self) -> Int { @floor.units * fine_steps + @excess }
+
+pub FineCoordinate is Shown {
+  fn text(self) -> Text {
+    units = i128(@floor.units) * fine_steps + @excess
+    digits = units.abs().text().pad_start(21, '0')
+    point = digits.size - 20
+    "{if units < 0 { "-" } else { "" }}{digits[..point]}.{digits[point..]}".without_trailing_zeros()
+  }
+}
+
 // The distance from one coordinate to another, in billionths, and wide enough to multiply.
 pub fn offset(from: Coordinate, to: Coordinate) -> i128 { i128(to.units) - from.units }
 

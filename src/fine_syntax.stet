@@ -1,0 +1,68 @@
+// Reads a fix's coordinate, which is spelled as a script's is but can have 20 decimal places.
+import decimal
+import ./geometry { Coordinate, FineCoordinate, Number, fine_steps }
+
+pub const coordinate_rule =
+  "a number from -1000000000 to 1000000000, with at most 20 decimal places"
+
+const places = 20
+const max_units: i128 = 100_000_000_000_000_000_000_000_000_000
+
+// The number of 10^-20ths that's written, if it's a whole number of them.
+pub spec fn written_units(text: Str) -> Int? {
+  if Number.read(text) is some(number) { return number.units * fine_steps }
+  written = try decimal.split(text)
+  (digits, power) = written.significant()
+  if has_long_exponent(text) or power < -places { return none }
+  magnitude = value_of_digits(digits, 10) * pow10(power + places)
+  if written.is_negative { -magnitude } else { magnitude }
+}
+
+pub fn parse_coordinate(text: Str) -> FineCoordinate? {
+  claim if result is some(coordinate) { written_units(text) == coordinate.units() }
+  claim if written_units(text) is some(units) and -max_units <= units <= max_units {
+    result is not none
+  }
+
+  // A number that a script could have means the same here.
+  claim if geometry.parse_coordinate(text) is some(same) { result == FineCoordinate.at(same) }
+
+  if Number.read(text) is some(number) { return FineCoordinate.at(try Coordinate.of(number)) }
+
+  written = try decimal.split(text)
+  (digits, power) = written.significant()
+  if has_long_exponent(text) or power < -places { return none }
+  magnitude = try followed_by_zeros(digits, power + places)
+  units = if written.is_negative { -magnitude } else { magnitude }
+  FineCoordinate {
+    floor: Number.units(Int(units.floor_div(fine_steps))),
+    excess: Int(units.floor_mod(fine_steps)),
+  }
+}
+
+// `Number.read` refuses an exponent of more than three digits, and `decimal.split` doesn't.
+fn has_long_exponent(text: Str) -> Bool {
+  at = text.find_in(exponent_marks) else return false
+  text.bytes[at..].count(c => c.is_digit()) > 3
+}
+
+const exponent_marks = ascii_set("eE")
+
+// Returns none if the number is off the map.
+fn followed_by_zeros(digits: [u8], zeros: Size) -> i128? {
+  spec exact = value_of_digits(digits, 10) * pow10(zeros)
+  claim if exact <= max_units { result == exact } else { result is none }
+
+  var value: i128 = 0
+  for digit in digits {
+    value = value * 10 + (digit.to_digit(10) else panic("decimal.split only gives digits"))
+    if value > max_units { return none }
+  }
+
+  for _ in 0..zeros {
+    value *= 10
+    if value > max_units { return none }
+  }
+
+  value
+}
