@@ -1,6 +1,6 @@
 // Upright rectangles around edges, for ruling out many edges with one test.
 import ./edges { Edge, edges_meet, meeting_edges_overlap }
-import ./geometry { Coordinate, Point }
+import ./geometry { Coordinate, FinePoint, Point }
 
 pub data Bounds { left: Coordinate, right: Coordinate, bottom: Coordinate, top: Coordinate }
 
@@ -27,7 +27,9 @@ pub fn Bounds.around(edges: [Edge]) -> Bounds {
   bounds
 }
 
-pub fn Bounds.is_level_with(self, point: Point) -> Bool { @bottom <= point.y <= @top }
+pub fn Bounds.is_level_with(self, point: FinePoint) -> Bool {
+  point.y.is_at_least(@bottom) and point.y.is_at_most(@top)
+}
 
 pub fn Bounds.is_clear_of(self, edge: Edge) -> Bool {
   max(edge.from.x, edge.to.x) < @left

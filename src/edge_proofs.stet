@@ -12,10 +12,10 @@ pub spec fn along(from: Coordinate, to: Coordinate, t: Fraction) -> Int {
   from.units * t.whole + (to.units - from.units) * t.part
 }
 
-pub proof fn every_point_along_is_on_edge(edge: Edge, t: Fraction, point: Point) {
+pub proof fn every_point_along_is_on_edge(edge: Edge, t: Fraction, point: FinePoint) {
   require is_proper(t)
-  require point.x.units * t.whole == along(edge.from.x, edge.to.x, t)
-  require point.y.units * t.whole == along(edge.from.y, edge.to.y, t)
+  require point.x.units() * t.whole == fine_steps * along(edge.from.x, edge.to.x, t)
+  require point.y.units() * t.whole == fine_steps * along(edge.from.y, edge.to.y, t)
   claim is_on_edge(point, edge)
 }
 
@@ -33,13 +33,13 @@ pub proof fn no_shared_point_is_missed(a: Edge, s: Fraction, b: Edge, t: Fractio
   claim edges_meet(a, b)
 
   if s.part == 0 {
-    every_point_along_is_on_edge(b, t, a.from)
+    every_point_along_is_on_edge(b, t, a.from.fine())
   } else if s.part == s.whole {
-    every_point_along_is_on_edge(b, t, a.to)
+    every_point_along_is_on_edge(b, t, a.to.fine())
   } else if t.part == 0 {
-    every_point_along_is_on_edge(a, s, b.from)
+    every_point_along_is_on_edge(a, s, b.from.fine())
   } else if t.part == t.whole {
-    every_point_along_is_on_edge(a, s, b.to)
+    every_point_along_is_on_edge(a, s, b.to.fine())
   } else {
     // The shared point is in the middle of both, so they cross or they lie along one line.
     straddles_or_is_in_line(a, s, b, t)
@@ -49,14 +49,14 @@ pub proof fn no_shared_point_is_missed(a: Edge, s: Fraction, b: Edge, t: Fractio
 }
 
 spec fn is_in_line(edge: Edge, line: Edge) -> Bool {
-  turn(line, edge.from) == 0 and turn(line, edge.to) == 0
+  turn(line, edge.from.fine()) == 0 and turn(line, edge.to.fine()) == 0
 }
 
 proof fn straddles_or_is_in_line(a: Edge, s: Fraction, b: Edge, t: Fraction) {
   require is_shared(a, s, b, t), 0 < s.part < s.whole
   claim straddles(a, b) or is_in_line(a, b)
 
-  prove (s.whole - s.part) * turn(b, a.from) + s.part * turn(b, a.to) == 0
+  prove (s.whole - s.part) * turn(b, a.from.fine()) + s.part * turn(b, a.to.fine()) == 0
 }
 
 proof fn edges_in_line_meet(a: Edge, s: Fraction, b: Edge, t: Fraction) {
@@ -65,7 +65,7 @@ proof fn edges_in_line_meet(a: Edge, s: Fraction, b: Edge, t: Fraction) {
 
   ranges_overlap(a.from.x, a.to.x, s, b.from.x, b.to.x, t)
   ranges_overlap(a.from.y, a.to.y, s, b.from.y, b.to.y, t)
-  x_range_decides(a, b.from)
+  x_range_decides(a, b.from.fine())
 }
 
 proof fn ranges_overlap(
@@ -80,21 +80,21 @@ proof fn ranges_overlap(
   claim min(a, b) <= max(c, d) and min(c, d) <= max(a, b)
 }
 
-proof fn x_range_decides(edge: Edge, point: Point) {
+proof fn x_range_decides(edge: Edge, point: FinePoint) {
   require turn(edge, point) == 0
-  claim if edge.from.x != edge.to.x and is_between(point.x, edge.from.x, edge.to.x) {
+  claim if edge.from.x != edge.to.x and lies_between(point.x, edge.from.x, edge.to.x) {
     is_on_edge(point, edge)
   }
 }
 
 // The next two go the other way: whatever `edges_meet` finds is a real point of both edges.
-pub proof fn point_on_edge_is_along_it(edge: Edge, point: Point) {
+pub proof fn point_on_edge_is_along_it(edge: Edge, point: FinePoint) {
   require is_on_edge(point, edge)
 
   spec t = fraction_at(edge, point)
   claim is_proper(t)
-  claim point.x.units * t.whole == along(edge.from.x, edge.to.x, t)
-  claim point.y.units * t.whole == along(edge.from.y, edge.to.y, t)
+  claim point.x.units() * t.whole == fine_steps * along(edge.from.x, edge.to.x, t)
+  claim point.y.units() * t.whole == fine_steps * along(edge.from.y, edge.to.y, t)
 }
 
 pub proof fn straddling_edges_share_a_point(a: Edge, b: Edge) {
@@ -106,18 +106,18 @@ spec fn fraction(part: Int, whole: Int) -> Fraction {
   if whole < 0 { Fraction { part: -part, whole: -whole } } else { Fraction { part, whole } }
 }
 
-spec fn fraction_at(edge: Edge, point: Point) -> Fraction {
+spec fn fraction_at(edge: Edge, point: FinePoint) -> Fraction {
   if edge.from.x != edge.to.x {
-    fraction(point.x.units - edge.from.x.units, edge.to.x.units - edge.from.x.units)
+    fraction(fine_offset(edge.from.x, point.x), fine_steps * (edge.to.x.units - edge.from.x.units))
   } else if edge.from.y != edge.to.y {
-    fraction(point.y.units - edge.from.y.units, edge.to.y.units - edge.from.y.units)
+    fraction(fine_offset(edge.from.y, point.y), fine_steps * (edge.to.y.units - edge.from.y.units))
   } else {
     fraction(0, 1)
   }
 }
 
 spec fn fraction_at_line(edge: Edge, line: Edge) -> Fraction {
-  fraction(turn(line, edge.from), turn(line, edge.from) - turn(line, edge.to))
+  fraction(turn(line, edge.from.fine()), turn(line, edge.from.fine()) - turn(line, edge.to.fine()))
 }
 
 pub proof fn meeting_edges_overlap(a: Edge, b: Edge) {

@@ -4,14 +4,14 @@ fn at(x: Coordinate, y: Coordinate) -> Point { Point { x, y } }
 
 test "an edge includes its ends and the points between, and not a billionth more" {
   edge = Edge { from: at(0.1, 0.1), to: at(0.7, 0.3) }
-  expect edge.contains(each(at(0.1, 0.1), at(0.4, 0.2), at(0.7, 0.3)))
-  expect not edge.contains(each(at(0.4, 0.200000001), at(0.4, 0.199999999), at(1, 0.4)))
+  expect edge.contains(each(at(0.1, 0.1), at(0.4, 0.2), at(0.7, 0.3)).fine())
+  expect not edge.contains(each(at(0.4, 0.200000001), at(0.4, 0.199999999), at(1, 0.4)).fine())
 }
 
 test "an edge is exact across the whole map" {
   edge = Edge { from: at(-1_000_000_000, -1_000_000_000), to: at(1_000_000_000, 1_000_000_000) }
-  expect edge.contains(at(999_999_999.999999999, 999_999_999.999999999))
-  expect not edge.contains(at(999_999_999.999999999, 999_999_999.999999998))
+  expect edge.contains(at(999_999_999.999999999, 999_999_999.999999999).fine())
+  expect not edge.contains(at(999_999_999.999999999, 999_999_999.999999998).fine())
 }
 
 // Steps along both edges, and looks for a point that they share. On a grid of 3 by 3, edges can

@@ -28,6 +28,19 @@ pub fn FineCoordinate.at(floor: Coordinate) -> FineCoordinate {
 
 pub spec fn FineCoordinate.units(self) -> Int { @floor.units * fine_steps + @excess }
 
+// These compare with a script's coordinate, exactly.
+pub fn FineCoordinate.is_at_least(self, other: Coordinate) -> Bool {
+  claim result == (@units() >= other.units * fine_steps)
+
+  @floor >= other
+}
+
+pub fn FineCoordinate.is_at_most(self, other: Coordinate) -> Bool {
+  claim result == (@units() <= other.units * fine_steps)
+
+  @floor.units + Int(@excess > 0) <= other.units
+}
+
 pub FineCoordinate is Shown {
   fn text(self) -> Text {
     units = i128(@floor.units) * fine_steps + @excess
@@ -37,28 +50,61 @@ pub FineCoordinate is Shown {
   }
 }
 
+// Where a fix is.
+pub data FinePoint { x: FineCoordinate, y: FineCoordinate }
+
+pub FinePoint is Shown {
+  fn text(self) -> Text { "({@x}, {@y})" }
+}
+
+pub fn Point.fine(self) -> FinePoint {
+  FinePoint { x: FineCoordinate.at(@x), y: FineCoordinate.at(@y) }
+}
+
+pub fn FinePoint.has_excess(self) -> Bool { @x.excess != 0 or @y.excess != 0 }
+
 // The distance from one coordinate to another, in billionths, and wide enough to multiply.
 pub fn offset(from: Coordinate, to: Coordinate) -> i128 { i128(to.units) - from.units }
 
+// The same in fine steps, whose products only a claim can hold.
+pub spec fn fine_offset(from: Coordinate, to: FineCoordinate) -> Int {
+  to.units() - from.units * fine_steps
+}
+
 pub data Circle { center: Point, radius: Radius }
 
-pub spec fn squared_distance(a: Point, b: Point) -> Int {
-  (a.x.units - b.x.units) * (a.x.units - b.x.units)
-    + (a.y.units - b.y.units) * (a.y.units - b.y.units)
+pub spec fn squared_distance(point: FinePoint, center: Point) -> Int {
+  fine_offset(center.x, point.x) * fine_offset(center.x, point.x)
+    + fine_offset(center.y, point.y) * fine_offset(center.y, point.y)
 }
 
-pub spec fn is_in_circle(point: Point, circle: Circle) -> Bool {
-  squared_distance(point, circle.center) <= circle.radius.units * circle.radius.units
+pub spec fn squared_radius(circle: Circle) -> Int {
+  (circle.radius.units * fine_steps) * (circle.radius.units * fine_steps)
 }
 
-pub fn Circle.contains(self, point: Point) -> Bool {
+pub spec fn is_in_circle(point: FinePoint, circle: Circle) -> Bool {
+  squared_distance(point, circle.center) <= squared_radius(circle)
+}
+
+// Across the whole map, moving a point by less than a billionth each way changes a sum of two
+// products of offsets by less than this. So a sum that's further from zero keeps its sign.
+pub const max_sway = 9_000_000_000_000_000_000
+
+pub fn Circle.contains(self, point: FinePoint) -> Bool {
   claim result == is_in_circle(point, self)
   claim never panics
 
-  dx = offset(@center.x, point.x)
-  dy = offset(@center.y, point.y)
+  dx = offset(@center.x, point.x.floor)
+  dy = offset(@center.y, point.y.floor)
   radius = i128(@radius.units)
-  dx * dx + dy * dy <= radius * radius
+  coarse = dx * dx + dy * dy - radius * radius
+  if not point.has_excess() or coarse.abs() > max_sway { return coarse <= 0 }
+
+  // In fine steps, that sum is `fine_steps * middle + least`, which may not fit in an i128.
+  (ex, ey) = (i128(point.x.excess), i128(point.y.excess))
+  middle = fine_steps * coarse + 2 * (dx * ex + dy * ey)
+  least = ex * ex + ey * ey
+  middle <= (-least).floor_div(fine_steps)
 }
 
 pub const coordinate_rule = "a number from -1000000000 to 1000000000, with at most 9 decimal places"

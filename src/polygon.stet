@@ -1,7 +1,7 @@
 // Polygons, whose outlines never cross or touch themselves.
 import ./bounds { Bounds, clear_edge_meets_nothing_inside, encloses }
 import ./edges { Edge, crosses_ray, edges_meet, is_on_edge }
-import ./geometry { Point }
+import ./geometry { FinePoint, Point }
 
 pub type Corners = List<Point> where it.size >= 3
 
@@ -43,9 +43,9 @@ pub spec fn edges_clash(edges: [Edge], first: Int, second: Int) -> Bool {
   a = edges[first]
   b = edges[second]
   if second == first + 1 {
-    is_on_edge(a.from, b) or is_on_edge(b.to, a)
+    is_on_edge(a.from.fine(), b) or is_on_edge(b.to.fine(), a)
   } else if first == 0 and second == edges.size - 1 {
-    is_on_edge(b.from, a) or is_on_edge(a.to, b)
+    is_on_edge(b.from.fine(), a) or is_on_edge(a.to.fine(), b)
   } else {
     edges_meet(a, b)
   }
@@ -68,7 +68,7 @@ pub fn outline(corners: [Point]) -> List<Edge> {
 }
 
 fn doubles_back(edge: Edge, next: Edge) -> Bool {
-  next.contains(edge.from) or edge.contains(next.to)
+  next.contains(edge.from.fine()) or edge.contains(next.to.fine())
 }
 
 fn clashes(edges: [Edge], first: Int, second: Int) -> Bool {
@@ -132,12 +132,12 @@ pub fn Polygon.new(corners: Corners) -> Polygon {
 
 // A point is in a polygon if it's on the outline, or a ray from it crosses the outline an odd
 // number of times.
-pub spec fn is_in_polygon(point: Point, polygon: Polygon) -> Bool {
+pub spec fn is_in_polygon(point: FinePoint, polygon: Polygon) -> Bool {
   polygon.edges.any(edge => is_on_edge(point, edge))
     or polygon.edges.count(edge => crosses_ray(edge, point)) % 2 == 1
 }
 
-pub fn Polygon.contains(self, point: Point) -> Bool {
+pub fn Polygon.contains(self, point: FinePoint) -> Bool {
   claim result == is_in_polygon(point, self)
   claim never panics
 

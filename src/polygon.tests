@@ -1,3 +1,4 @@
+import ./fine_syntax
 import ./geometry { Coordinate, Number }
 
 fn at(x: Coordinate, y: Coordinate) -> Point { Point { x, y } }
@@ -20,15 +21,16 @@ test "an outline that crosses or touches itself is rejected" {
 }
 
 test "an outline may go straight on at a corner, or miss itself by a billionth" {
-  expect through([(0, 0), (2, 0), (4, 0), (4, 4)]).contains(at(2, 0))
-  expect Polygon([at(0, 0), at(4, 0), at(4, 4), at(2, 0.000000001), at(0, 4)]).contains(at(2, 0))
+  expect through([(0, 0), (2, 0), (4, 0), (4, 4)]).contains(at(2, 0).fine())
+  expect Polygon([at(0, 0), at(4, 0), at(4, 4), at(2, 0.000000001), at(0, 4)])
+    .contains(at(2, 0).fine())
 }
 
 test "a polygon includes its boundary, and not a billionth more" {
   triangle = Polygon([at(0.1, 0.1), at(0.7, 0.3), at(0.1, 0.9)])
-  expect triangle.contains(each(at(0.7, 0.3), at(0.4, 0.2), at(0.4, 0.6), at(0.1, 0.5)))
+  expect triangle.contains(each(at(0.7, 0.3), at(0.4, 0.2), at(0.4, 0.6), at(0.1, 0.5)).fine())
   expect not triangle.contains(
-    each(at(0.4, 0.199999999), at(0.4, 0.600000001), at(0.099999999, 0.5))
+    each(at(0.4, 0.199999999), at(0.4, 0.600000001), at(0.099999999, 0.5)).fine()
   )
 }
 
@@ -57,7 +59,7 @@ test "points that are level with corners and flat edges are placed correctly, in
   ]
   for row, line in picture {
     for x, mark in line.bytes {
-      expect polygon.contains(at(Number(x), Number(5 - row))) == (mark == '#')
+      expect polygon.contains(at(Number(x), Number(5 - row)).fine()) == (mark == '#')
     }
   }
 }
@@ -93,7 +95,7 @@ test "a polygon contains the points that its outline goes around" (
   polygon = through(corners.map(corner => (Int(corner.0), Int(corner.1))))
   for x in -1..=7 {
     for y in -1..=7 {
-      expect polygon.contains(at(Number(x), Number(y))) == is_inside_by_angles(corners, x, y)
+      expect polygon.contains(at(Number(x), Number(y)).fine()) == is_inside_by_angles(corners, x, y)
     }
   }
 }
@@ -108,7 +110,7 @@ test "a long outline is followed from one stretch to the next" {
   polygon = through(saw(teeth))
   for y in 0..=2 * teeth {
     for x in -1..=4 {
-      expect polygon.contains(at(Number(x), Number(y)))
+      expect polygon.contains(at(Number(x), Number(y)).fine())
         == (0 <= x <= if y % 2 == 1 { 3 } else { 1 })
     }
   }
@@ -119,4 +121,33 @@ test "a clash is found between edges that are far apart along the outline" {
   var corners = saw(100)
   corners[notch] = (0, notch)
   expect through(corners) fails Clash { first: notch - 1, second: 201 }
+}
+
+fn fine(x: Str, y: Str) -> FinePoint {
+  FinePoint {
+    x: fine_syntax.parse_coordinate(x) else panic("x is on the map"),
+    y: fine_syntax.parse_coordinate(y) else panic("y is on the map"),
+  }
+}
+
+test "a polygon includes its boundary, down to the twentieth place" {
+  triangle = through([(0, 0), (10, 0), (0, 10)])
+  expect triangle.contains(fine("2.00000000000000000001", "7.99999999999999999999"))
+  expect not triangle.contains(fine("2.00000000000000000001", "8"))
+  expect triangle.contains(each(fine("1e-20", "1e-20"), fine("9.99999999999999999999", "0")))
+  expect not triangle.contains(each(fine("-1e-20", "1"), fine("1", "-1e-20")))
+
+  // These are in line with an edge, but past its end.
+  expect not triangle.contains(fine("10.00000000000000000001", "0"))
+  expect not triangle.contains(fine("0", "10.00000000000000000001"))
+}
+
+test "an edge across the whole map is exact to the twentieth place" {
+  far = 1_000_000_000
+  half = through([(-far, -far), (far, -far), (far, far)])
+  expect half.contains(fine("999999999.99999999999999999998", "999999999.99999999999999999998"))
+  expect not half.contains(fine("999999999.99999999999999999998", "999999999.99999999999999999999"))
+  expect not half.contains(
+    fine("-999999999.99999999999999999999", "999999999.99999999999999999999")
+  )
 }

@@ -1,6 +1,6 @@
 // Shapes, and what's made from them by union, intersection and subtraction.
 import ./edges { is_on_edge }
-import ./geometry { Circle, Point, is_in_circle, squared_distance }
+import ./geometry { Circle, FinePoint, is_in_circle, squared_distance, squared_radius }
 import ./polygon { Polygon, is_in_polygon }
 
 pub type Operator = union | intersect | minus
@@ -33,7 +33,7 @@ pub fn Atlas.add(edit self, take region: Region) -> RegionId {
 }
 
 // What a region means, as a set of points.
-pub spec fn is_in_region(point: Point, regions: [Region], id: Int) -> Bool {
+pub spec fn is_in_region(point: FinePoint, regions: [Region], id: Int) -> Bool {
   decreases id
 
   region = regions.get(id) else return false
@@ -60,7 +60,7 @@ table combine(in_left: Bool, operator: Operator, in_right: Bool) -> Bool {
 }
 
 // Says, for each region, whether the point is in it.
-pub fn Atlas.locate(self, point: Point) -> List<Bool> {
+pub fn Atlas.locate(self, point: FinePoint) -> List<Bool> {
   claim result.size == @regions.size
   claim every id, is_inside in result { is_inside == is_in_region(point, @regions, id) }
 
@@ -76,21 +76,20 @@ pub fn Atlas.locate(self, point: Point) -> List<Bool> {
   inside
 }
 
-pub spec fn is_on_boundary(point: Point, shape: Region) -> Bool {
+pub spec fn is_on_boundary(point: FinePoint, shape: Region) -> Bool {
   match shape {
-    :circle(circle) =>
-      squared_distance(point, circle.center) == circle.radius.units * circle.radius.units
+    :circle(circle) => squared_distance(point, circle.center) == squared_radius(circle)
     :polygon(polygon) => polygon.edges.any(edge => is_on_edge(point, edge))
     :combined(_, _, _) => false
   }
 }
 
-pub proof fn shape_includes_its_boundary(atlas: Atlas, shape: RegionId, point: Point) {
+pub proof fn shape_includes_its_boundary(atlas: Atlas, shape: RegionId, point: FinePoint) {
   require shape < atlas.regions.size, is_on_boundary(point, atlas.regions[shape])
   claim atlas.locate(point)[shape]
 }
 
-pub proof fn subtracted_boundary_is_outside(atlas: Atlas, zone: RegionId, point: Point) {
+pub proof fn subtracted_boundary_is_outside(atlas: Atlas, zone: RegionId, point: FinePoint) {
   require zone < atlas.regions.size
   claim if atlas.regions[zone] is :combined(_, :minus, shape)
       and is_on_boundary(point, atlas.regions[shape]) {
@@ -99,7 +98,7 @@ pub proof fn subtracted_boundary_is_outside(atlas: Atlas, zone: RegionId, point:
 }
 
 // In `whole minus (hole minus shape)`, the shape's boundary isn't taken away.
-pub proof fn twice_subtracted_boundary_is_kept(atlas: Atlas, zone: RegionId, point: Point) {
+pub proof fn twice_subtracted_boundary_is_kept(atlas: Atlas, zone: RegionId, point: FinePoint) {
   require zone < atlas.regions.size
   claim if atlas.regions[zone] is :combined(whole, :minus, hole)
       and atlas.regions[hole] is :combined(_, :minus, shape)

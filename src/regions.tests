@@ -1,4 +1,4 @@
-import ./geometry { Coordinate, Number, Radius }
+import ./geometry { Coordinate, Number, Point, Radius }
 
 fn at(x: Coordinate, y: Coordinate) -> Point { Point { x, y } }
 
@@ -6,7 +6,7 @@ fn disk(x: Coordinate, radius: Radius) -> Region { :circle(Circle { center: at(x
 
 // Draws a region along the x axis, from 0 to 10.
 fn Atlas.picture(self, id: RegionId) -> Text {
-  List.filled_by(11, x => if @locate(at(Number(x), 0))[id] { "#" } else { "." }).join("")
+  List.filled_by(11, x => if @locate(at(Number(x), 0).fine())[id] { "#" } else { "." }).join("")
 }
 
 test "each operator treats the boundaries of its shapes as inside them" {

@@ -16,7 +16,7 @@ fn picture(expression: Str) -> Text {
     """)
   List
     .filled_by(11, x => {
-      inside = script.atlas.locate(Point { x: Number(x), y: 0 })
+      inside = script.atlas.locate(Point { x: Number(x), y: 0 }.fine())
       if inside[script.zones[0].region] { "#" } else { "." }
     })
     .join("")
@@ -161,7 +161,7 @@ test "each name means what it was defined as, even if that's another name" (choi
   script = parse(source)
   expect script.zones.map(zone => zone.name) == like_names
   for x in 0..like_names.size {
-    inside = script.atlas.locate(Point { x: Number(x), y: 0 })
+    inside = script.atlas.locate(Point { x: Number(x), y: 0 }.fine())
     expect script.zones.map(zone => inside[zone.region]) == spots.map(spot => spot == x)
   }
 }
