@@ -3,7 +3,8 @@ import csv
 import system
 import time
 import unicode
-import ./geometry { Coordinate, Point, is_written_number }
+import ./fine_syntax { written_units }
+import ./geometry { FineCoordinate, FinePoint }
 import ./script { is_line_end }
 import ./times { Offset }
 import ./tracks {
@@ -350,8 +351,8 @@ spec fn says(cells: [Text], columns: Columns, format: Format, sighting: Sighting
   cells.size == columns.count
     and unpadded(cells[columns.animal]) == sighting.animal
     and times.parse(unpadded(cells[columns.time]), format.offset) == sighting.time
-    and is_written_number(unpadded(cells[columns.x]), sighting.point.x)
-    and is_written_number(unpadded(cells[columns.y]), sighting.point.y)
+    and written_units(unpadded(cells[columns.x])) == sighting.point.x.units()
+    and written_units(unpadded(cells[columns.y])) == sighting.point.y.units()
 }
 
 spec fn is_readable(cells: [Text], columns: Columns, format: Format) -> Bool {
@@ -362,8 +363,8 @@ spec fn is_readable(cells: [Text], columns: Columns, format: Format) -> Bool {
     and if has_no_position(cells, columns) {
       format.skips_failed
     } else {
-      geometry.parse_coordinate(unpadded(cells[columns.x])) is not none
-        and geometry.parse_coordinate(unpadded(cells[columns.y])) is not none
+      fine_syntax.parse_coordinate(unpadded(cells[columns.x])) is not none
+        and fine_syntax.parse_coordinate(unpadded(cells[columns.y])) is not none
     }
 }
 
@@ -418,12 +419,12 @@ fn read_row(cells: [Text], columns: Columns, format: Format, line: Int) -> (Str,
 
   x = read_coordinate(cells[columns.x], format.headings.x, line)
   y = read_coordinate(cells[columns.y], format.headings.y, line)
-  (animal, Fix { time: moment, point: Point { x, y }, line })
+  (animal, Fix { time: moment, point: FinePoint { x, y }, line })
 }
 
-fn read_coordinate(cell: Str, column: Str, line: Int) -> Coordinate {
-  geometry.parse_coordinate(unpadded(cell))
-    else fail bad_cell(line, column, cell, geometry.coordinate_rule)
+fn read_coordinate(cell: Str, column: Str, line: Int) -> FineCoordinate {
+  fine_syntax.parse_coordinate(unpadded(cell))
+    else fail bad_cell(line, column, cell, fine_syntax.coordinate_rule)
 }
 
 fn bad_time(line: Int, cell: Str, format: Format) -> BadLine {

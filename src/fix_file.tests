@@ -50,8 +50,9 @@ test "a row that can't be read exactly is refused, with its line" {
   expect mistake(header + "elk,2026-05-01T07:00:00Z,,")
     == "2: this fix has no position; use --skip-failed to skip such rows"
   expect mistake(header + "elk,2026-05-01T07:00:00Z,,2")
-    == "2: x should be {geometry.coordinate_rule}, but is \"\""
-  expect mistake(header + "elk,2026-05-01T07:00:00Z,1,0.0000000001").starts_with("2: y should be")
+    == "2: x should be {fine_syntax.coordinate_rule}, but is \"\""
+  expect mistake(header + "elk,2026-05-01T07:00:00Z,1,0.000000000000000000001")
+    .starts_with("2: y should be")
   expect mistake(header + "elk,2026-05-01T07:00:00,1,2").starts_with("2: time should be")
   expect mistake(header + "elk,2026-02-30T07:00:00Z,1,2").starts_with("2: time should be")
   expect mistake(header + " ,2026-05-01T07:00:00Z,1,2").starts_with("2: animal should be")
@@ -64,7 +65,7 @@ test "two places at one time are refused, however the time is written" {
     == `3: "elk" is at (1, 3), but line 2 has it at (1, 2) at the same time`
 }
 
-test "a row is read exactly, wherever its columns are" (point: Point, seed: u64) {
+test "a row is read exactly, wherever its columns are" (point: FinePoint, seed: u64) {
   var columns = [
     ("animal", "elk"),
     ("time", "2028-03-01T05:00:59.0000019+05:45"),

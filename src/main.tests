@@ -308,3 +308,45 @@ test "a run that's refused prints no counts" with scenarios {
     expect is_refused(run_command("--skip-failed zones torn"), 1, "at the same time")
   })
 }
+
+test "fixes are placed by their twentieth decimal place" with scenarios {
+  zones = """
+    max_gap = 2h
+    zone meadow = polygon((500000, 4000000), (500010, 4000000), (500000, 4000010))
+    zone grazing = meadow minus circle((500000, 4000000), 5)
+    """
+  input = """
+    animal,time,x,y
+    on-den,2026-05-01T06:00:00Z,500004.05877983098283491328,4000002.91998395262832738304
+    off-den,2026-05-01T06:00:00Z,500004.05877983098283491329,4000002.91998395262832738304
+    on-edge,2026-05-01T06:00:00Z,500002.00000000000000000001,4000007.99999999999999999999
+    off-edge,2026-05-01T06:00:00Z,500002.00000000000000000001,4000008
+    """
+  stdout = """
+    animal,zone,first,last,seconds,fixes
+    off-den,meadow,2026-05-01T06:00:00Z,2026-05-01T06:00:00Z,0,1
+    off-den,grazing,2026-05-01T06:00:00Z,2026-05-01T06:00:00Z,0,1
+    on-den,meadow,2026-05-01T06:00:00Z,2026-05-01T06:00:00Z,0,1
+    on-edge,meadow,2026-05-01T06:00:00Z,2026-05-01T06:00:00Z,0,1
+    on-edge,grazing,2026-05-01T06:00:00Z,2026-05-01T06:00:00Z,0,1
+
+    """
+  with_tool(() => {
+    write_file("zones", zones)
+    expect run_command("--csv zones -", input: input) == CommandResult { stdout }
+  })
+}
+
+test "positions that differ in the twentieth place conflict, and are shown in full" with scenarios {
+  input = """
+    animal,time,x,y
+    elk,2026-05-01T06:00:00Z,1,-0.12345678901234567891
+    elk,2026-05-01T06:00:00Z,1.000000000000000000000,-12345678901234567891e-20
+    elk,2026-05-01T06:00:00Z,1.00000000000000000001,-0.12345678901234567891
+    """
+  message = `:4: "elk" is at (1.00000000000000000001, -0.12345678901234567891), `
+    + "but line 2 has it at (1, -0.12345678901234567891) at the same time"
+  with_tool(() => {
+    expect is_refused(run_command("--csv zones -", input: input), 1, message)
+  })
+}

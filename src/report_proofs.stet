@@ -4,7 +4,7 @@ part of report
 spec fn is_during(fix: Fix, row: Row) -> Bool { row.first <= fix.time <= row.last }
 
 spec fn is_in_zone(fix: Fix, script: Script, zone: Zone) -> Bool {
-  is_in_region(fix.point.fine(), script.atlas.regions, zone.region)
+  is_in_region(fix.point, script.atlas.regions, zone.region)
 }
 
 // From a row's first time to its last, the animal is never seen outside the zone or silent for too

@@ -1,8 +1,8 @@
 // One animal's fixes, in the order that they were taken.
-import ./geometry { Point }
+import ./geometry { FinePoint }
 
 // `line` is where the file has this fix, for messages.
-pub data Fix { time: Moment, point: Point, line: Int }
+pub data Fix { time: Moment, point: FinePoint, line: Int }
 
 pub type Track { pub readonly animal: Text, pub readonly fixes: List<Fix> }
   claim every i in 1..@fixes.size { @fixes[i - 1].time < @fixes[i].time }
@@ -49,7 +49,7 @@ pub fn Track.new(animal: Str, fixes: [Fix]) -> Track {
 }
 
 // What one row of a file says. It doesn't depend on where the row is.
-pub data Sighting { animal: Text, time: Moment, point: Point }
+pub data Sighting { animal: Text, time: Moment, point: FinePoint }
 
 pub spec fn is_fix_of(sighting: Sighting, animal: [u8], fix: Fix) -> Bool {
   sighting.animal == animal and sighting.time == fix.time and sighting.point == fix.point

@@ -1,7 +1,7 @@
-import ./geometry { Number }
+import ./geometry { Number, Point }
 
 fn fix(minute: Int, x: Int, line: Int) -> Fix {
-  Fix { time: Moment.epoch() + minute * 1m, point: Point { x: Number(x), y: 0 }, line }
+  Fix { time: Moment.epoch() + minute * 1m, point: Point { x: Number(x), y: 0 }.fine(), line }
 }
 
 test "fixes are put in order of time, and a repeat counts once" {

@@ -89,9 +89,7 @@ fn group_into_visits(fixes: [Fix], inside: [Bool], max_gap: Duration) -> List<Vi
 
 // For each fix of a track, whether it's in one of the script's zones.
 pub spec fn presence(script: Script, zone: Int, track: Track) -> [Bool] {
-  track.fixes.map(
-    fix => is_in_region(fix.point.fine(), script.atlas.regions, script.zones[zone].region)
-  )
+  track.fixes.map(fix => is_in_region(fix.point, script.atlas.regions, script.zones[zone].region))
 }
 
 fn presence_by_zone(script: Script, track: Track) -> List<List<Bool>> {
@@ -100,7 +98,7 @@ fn presence_by_zone(script: Script, track: Track) -> List<List<Bool>> {
 
   var by_zone = List.filled(script.zones.size, List<Bool>())
   for fix in track.fixes {
-    in_region = script.atlas.locate(fix.point.fine())
+    in_region = script.atlas.locate(fix.point)
     for index, zone in script.zones { by_zone[index].push(in_region[zone.region]) }
   }
 
@@ -135,7 +133,7 @@ pub fn visits_by_zone(script: Script, track: Track) -> List<List<Visit>> {
 pub proof fn no_outage_counts(script: Script, track: Track, zone: Size, visit: Visit, at: Size) {
   require zone < script.zones.size, visits_by_zone(script, track)[zone].has(visit)
   require visit.first <= at <= visit.last
-  claim is_in_region(track.fixes[at].point.fine(), script.atlas.regions, script.zones[zone].region)
+  claim is_in_region(track.fixes[at].point, script.atlas.regions, script.zones[zone].region)
   claim if at < visit.last {
     0s < track.fixes[at + 1].time - track.fixes[at].time <= script.max_gap
   }

@@ -7,7 +7,7 @@ fn visits_for(max_gap: Str, fixes: [(Duration, Int)]) -> List<List<(Int, Int)>> 
   )
   track = Track("elk", fixes.map(((after, x)) => Fix {
     time: Moment.epoch() + after,
-    point: Point { x: Number(x), y: 0 },
+    point: Point { x: Number(x), y: 0 }.fine(),
     line: 0,
   }))
 
