@@ -18,7 +18,7 @@ pub spec fn written_units(text: Str) -> Int? {
   if written.is_negative { -magnitude } else { magnitude }
 }
 
-pub fn parse_coordinate(text: Str) -> FineCoordinate? {
+pub inline fn parse_coordinate(text: Str) -> FineCoordinate? {
   claim if result is some(coordinate) { written_units(text) == coordinate.units() }
   claim if written_units(text) is some(units) and -max_units <= units <= max_units {
     result is not none
@@ -28,7 +28,10 @@ pub fn parse_coordinate(text: Str) -> FineCoordinate? {
   claim if geometry.parse_coordinate(text) is some(same) { result == FineCoordinate.at(same) }
 
   if Number.read(text) is some(number) { return FineCoordinate.at(try Coordinate.of(number)) }
+  parse_long_coordinate(text)
+}
 
+fn parse_long_coordinate(text: Str) -> FineCoordinate? {
   written = try decimal.split(text)
   (digits, power) = written.significant()
   if has_long_exponent(text) or power < -places { return none }

@@ -209,25 +209,26 @@ pub fn Reader.finish(take self) -> List<Track> {
     fail BadLine { line: 1, message }
   }
 
-  into_tracks(@by_animal)
+  into_tracks(take @by_animal)
 }
 
-fn into_tracks(by_animal: Map<Text, List<Fix>>) -> List<Track> {
+// Each animal's rows are freed as soon as its track is made.
+fn into_tracks(take by_animal: Map<Text, List<Fix>>) -> List<Track> {
   claim if succeeds { are_in_order(result) }
   claim if succeeds {
     every track in result {
-      by_animal.get(track.animal) is some(fixes) and is_track_of(track, fixes)
+      (old by_animal).get(track.animal) is some(fixes) and is_track_of(track, fixes)
     }
   }
 
   claim if succeeds {
-    every animal, _ in by_animal {
+    every animal, _ in old by_animal {
       any track in result { track.animal == animal }
     }
   }
 
   claim if fails {
-    any _, fixes in by_animal {
+    any _, fixes in old by_animal {
       any a in fixes {
         any b in fixes { a.time == b.time and a.point != b.point }
       }
@@ -235,7 +236,7 @@ fn into_tracks(by_animal: Map<Text, List<Fix>>) -> List<Track> {
   }
 
   var all = List<Track>()
-  for animal, fixes in by_animal {
+  for animal, fixes in take by_animal {
     all.push(Track(animal, fixes) catch Conflict(conflict) {
       fail describe_conflict(animal, conflict)
     })
@@ -264,7 +265,11 @@ fn describe_conflict(animal: Str, conflict: Conflict) -> BadLine {
 // Spaces, even those of no width, such as the byte-order mark that joining two files leaves.
 fn is_padding(c: Char) -> Bool { c.is_space() or c is '\u{200b}' | '\u{2060}' | '\u{feff}' }
 
-fn unpadded(cell: Str) -> Str { unicode.trim_where(cell, is_padding) }
+inline fn unpadded(cell: Str) -> Str {
+  // Nearly every cell starts and ends with visible ASCII, and then there's nothing to decode.
+  if cell.size > 0 and cell[0] is '!'..='~' and cell[cell.size - 1] is '!'..='~' { return cell }
+  unicode.trim_where(cell, is_padding)
+}
 
 // Two names with the same key are the same column.
 fn column_key(name: Str) -> Text { unpadded(name).lower_ascii() }
@@ -422,7 +427,7 @@ fn read_row(cells: [Text], columns: Columns, format: Format, line: Int) -> (Str,
   (animal, Fix { time: moment, point: FinePoint { x, y }, line })
 }
 
-fn read_coordinate(cell: Str, column: Str, line: Int) -> FineCoordinate {
+inline fn read_coordinate(cell: Str, column: Str, line: Int) -> FineCoordinate {
   fine_syntax.parse_coordinate(unpadded(cell))
     else fail bad_cell(line, column, cell, fine_syntax.coordinate_rule)
 }

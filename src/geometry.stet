@@ -98,7 +98,8 @@ pub fn Circle.contains(self, point: FinePoint) -> Bool {
   dy = offset(@center.y, point.y.floor)
   radius = i128(@radius.units)
   coarse = dx * dx + dy * dy - radius * radius
-  if not point.has_excess() or coarse.abs() > max_sway { return coarse <= 0 }
+  if coarse > max_sway { return false }
+  if coarse < -max_sway or not point.has_excess() { return coarse <= 0 }
 
   // In fine steps, that sum is `fine_steps * middle + least`, which may not fit in an i128.
   (ex, ey) = (i128(point.x.excess), i128(point.y.excess))

@@ -23,11 +23,14 @@ fn with_seconds(text: [u8]) -> List<u8> {
 }
 
 // `offset` is for a time that has none of its own.
-pub fn parse(text: Str, offset: Offset?) -> Moment? {
+pub inline fn parse(text: Str, offset: Offset?) -> Moment? {
   // A time that's written in full means what it says, whatever the offset.
   claim if time.parse(text) is some(moment) { result == moment }
 
-  if time.parse(text) is some(moment) { return moment }
+  time.parse(text) else parse_shortened(text, offset)
+}
+
+fn parse_shortened(text: Str, offset: Offset?) -> Moment? {
   var full = with_seconds(text)
   if time.parse(full) is some(moment) { return moment }
   full.extend(try offset)

@@ -17,27 +17,29 @@ pub proof fn times_rise(track: Track) {
 pub data Conflict { first: Fix, second: Fix }
 
 // Takes the fixes in any order. One that's repeated counts once.
-pub fn Track.new(animal: Str, fixes: [Fix]) -> Track {
+pub fn Track.new(animal: Str, take fixes: List<Fix>) -> Track {
   // No fix is made up, and none is lost.
   claim if succeeds {
-    result.animal == animal and every kept in result.fixes { fixes.has(kept) }
+    result.animal == animal and every kept in result.fixes { (old fixes).has(kept) }
   }
 
   claim if succeeds {
-    every fix in fixes {
+    every fix in old fixes {
       result.fixes.any(kept => kept.time == fix.time and kept.point == fix.point)
     }
   }
 
   claim if fails Conflict(conflict) {
-    fixes.has(conflict.first)
-      and fixes.has(conflict.second)
+    (old fixes).has(conflict.first)
+      and (old fixes).has(conflict.second)
       and conflict.first.time == conflict.second.time
       and conflict.first.point != conflict.second.point
   }
 
+  fixes.sort_by(fix => fix.time)
   var distinct = List<Fix>()
-  for fix in fixes.sorted_by(each => each.time) {
+  distinct.reserve(fixes.size)
+  for fix in fixes {
     if distinct.last() is some(previous) and previous.time == fix.time {
       if previous.point != fix.point { fail Conflict { first: previous, second: fix } }
     } else {
