@@ -2,10 +2,12 @@
 import csv
 import tasks
 import server/scenarios { CommandResult, run_command, start_command, write_file }
-import ./model { Survey }
+import ./model { Export, Survey }
 
 const example_script: [u8] = embed "../examples/meadow.zones"
 const example_fixes: [u8] = embed "../examples/fixes.csv"
+const study_script: [u8] = embed "../examples/study.zones"
+const study_export: [u8] = embed "../examples/export.csv"
 
 fn with_tool(scene: fn()) {
   scenarios.run(main, autostart: false, () => {
@@ -105,6 +107,30 @@ test "the command prints what the model does" (survey: Survey) with scenarios {
     expect run_command("zones fixes") == CommandResult { stdout: survey.expected_table() }
     expect run_command("--csv zones -", input: survey.fixes(is_reversed: true))
       == CommandResult { stdout: survey.expected_csv() }
+  })
+}
+
+test "an export gives the model's report of its real fixes" (export: Export) with scenarios {
+  with_tool(() => {
+    write_file("zones", export.survey.script())
+    expect run_command("--csv {export.options()} zones -", input: export.fixes())
+      == CommandResult { stdout: export.survey.expected_csv(), stderr: export.expected_counts() }
+  })
+}
+
+test "the example export is read as it comes" with scenarios {
+  stdout = """
+    animal,zone,first,last,seconds,fixes
+    elk-7,den,2026-05-01T06:00:20Z,2026-05-01T08:00:05Z,7185,2
+
+    """
+  stderr = "geofence: elk-7: 2 of 5 rows had no position\n"
+  columns = "--animal individual-local-identifier --time timestamp --x UTM-Easting --y utm-northing"
+  with_tool(() => {
+    write_file("zones", study_script)
+    write_file("export", study_export)
+    expect run_command("--csv {columns} --offset Z --skip-failed zones export")
+      == CommandResult { stdout, stderr }
   })
 }
 
@@ -349,4 +375,21 @@ test "positions that differ in the twentieth place conflict, and are shown in fu
   with_tool(() => {
     expect is_refused(run_command("--csv zones -", input: input), 1, message)
   })
+}
+
+test "a damaged export doesn't crash the program" (position: u16, new_byte: u8?) {
+  headings = Headings {
+    animal: "individual-local-identifier",
+    time: "timestamp",
+    x: "utm-easting",
+    y: "utm-northing",
+  }
+
+  var reader = fix_file.Reader(Format { headings, offset: "-07:00", skips_failed: true })
+  for line in damaged(study_export, position, new_byte).split('\n') {
+    reader.add_line(line) catch fix_file.BadLine(_) { return }
+  }
+
+  expect reader.tallies().all(tally => 0 < tally.failed <= tally.rows)
+  _ = reader.finish() catch fix_file.BadLine(_) { return }
 }

@@ -33,40 +33,57 @@ fn tip(reaches: [Reach; 8], direction: Int) -> (Int, Int) {
   (3 + east * reaches[direction % 8], 3 + north * reaches[direction % 8])
 }
 
-fn is_left_or_on(spot: Spot, from: (Int, Int), to: (Int, Int)) -> Bool {
-  (to.0 - from.0) * (spot.y - from.1) >= (to.1 - from.1) * (spot.x - from.0)
+// How far a fix is from its spot, in the twentieth decimal place.
+pub type Hair = Int where -1 <= it <= 1
+pub data Nudge { x: Hair = 0, y: Hair = 0 }
+
+// The model counts this many hairs to a step. There are really far more, but on so small a grid,
+// that moves no fix across a boundary.
+const hairs = 1000
+
+fn is_left_or_on(x: Int, y: Int, from: (Int, Int), to: (Int, Int)) -> Bool {
+  (to.0 - from.0) * (y - from.1 * hairs) >= (to.1 - from.1) * (x - from.0 * hairs)
 }
 
-pub fn covers(area: Area, spot: Spot) -> Bool {
+pub fn covers(area: Area, spot: Spot, nudge: Nudge = Nudge {}) -> Bool {
+  (x, y) = (spot.x * hairs + nudge.x, spot.y * hairs + nudge.y)
   match area {
     :disk(center, radius) =>
-      (spot.x - center.x).pow(2) + (spot.y - center.y).pow(2) <= radius * radius
-    :box(corner, width, height) =>
-      0 <= spot.x - corner.x <= width + 1 and 0 <= spot.y - corner.y <= height + 1
-    :wedge(corner, side) => spot.x >= corner.x
-      and spot.y >= corner.y
-      and spot.x - corner.x + spot.y - corner.y <= side + 1
+      (x - center.x * hairs).pow(2) + (y - center.y * hairs).pow(2) <= (radius * hairs).pow(2)
+    :box(corner, width, height) => 0 <= x - corner.x * hairs <= (width + 1) * hairs
+      and 0 <= y - corner.y * hairs <= (height + 1) * hairs
+    :wedge(corner, side) => x >= corner.x * hairs
+      and y >= corner.y * hairs
+      and x + y <= (corner.x + corner.y + side + 1) * hairs
     :star(reaches) => any direction in 0..8 {
       (a, b) = (tip(reaches, direction), tip(reaches, direction + 1))
-      is_left_or_on(spot, (3, 3), a)
-        and is_left_or_on(spot, a, b)
-        and is_left_or_on(spot, b, (3, 3))
+      is_left_or_on(x, y, (3, 3), a)
+        and is_left_or_on(x, y, a, b)
+        and is_left_or_on(x, y, b, (3, 3))
     }
-    :skyline(heights) => any x, height in heights { x <= spot.x <= x + 1 and spot.y <= 2 * height }
-    :either(a, b) => covers(a, spot) or covers(b, spot)
-    :both(a, b) => covers(a, spot) and covers(b, spot)
-    :except(a, b) => covers(a, spot) and not covers(b, spot)
+    :skyline(heights) => any column, height in heights {
+      column * hairs <= x <= (column + 1) * hairs and 0 <= y <= 2 * height * hairs
+    }
+    :either(a, b) => covers(a, spot, nudge) or covers(b, spot, nudge)
+    :both(a, b) => covers(a, spot, nudge) and covers(b, spot, nudge)
+    :except(a, b) => covers(a, spot, nudge) and not covers(b, spot, nudge)
   }
 }
 
-fn decimal_text(billionths: Int) -> Text {
-  sign = if billionths < 0 { "-" } else { "" }
-  (whole, fraction) = (billionths.abs() / 1_000_000_000, billionths.abs() % 1_000_000_000)
-  "{sign}{whole}.{fraction.zero_pad(9)}".without_trailing_zeros()
+fn decimal_text(billionths: Int, hair: Int = 0) -> Text {
+  units = i128(billionths) * 100_000_000_000 + hair
+  sign = if units < 0 { "-" } else { "" }
+  one: i128 = 100_000_000_000_000_000_000
+  "{sign}{units.abs() / one}.{"{one + units.abs() % one}"[1..]}".without_trailing_zeros()
 }
 
-pub fn Grid.position(self, x: Int, y: Int) -> Text {
-  "{decimal_text(@x + x * @step)},{decimal_text(@y + y * @step)}"
+pub fn Grid.position(self, x: Int, y: Int, nudge: Nudge = Nudge {}) -> Text {
+  "{decimal_text(@x + x * @step, nudge.x)},{decimal_text(@y + y * @step, nudge.y)}"
+}
+
+// Some grids begin at the west edge of the map.
+pub fn Grid.is_off_map(self, spot: Spot, nudge: Nudge) -> Bool {
+  @x + spot.x * @step == -1_000_000_000_000_000_000 and nudge.x < 0
 }
 
 fn Grid.polygon(self, corners: [(Int, Int)]) -> Text {
@@ -208,6 +225,64 @@ pub fn Survey.fixes(self, is_reversed: Bool) -> Text {
 
   if is_reversed { lines.reverse() }
   "animal,time,x,y\n" + lines.join("")
+}
+
+// How an export writes a row, and what it has after that row.
+pub data Quirks { drops_seconds: Bool, drops_offset: Bool, after: Filler }
+pub type Filler = nothing | blank(cells: Step) | failed(Animal, Tick, x: Missing, y: Missing)
+
+pub table Missing | text: Str {
+  empty           | ""
+  space           | " "
+  upper           | "NA"
+  lower           | "na"
+}
+
+// The survey's fixes as a collar's maker might write them. The rows take the quirks in turn.
+pub data Export { survey: Survey, offset: Offset, quirks: [Quirks; 5] }
+
+pub fn Export.options(self) -> Text {
+  "--animal tag --time Taken --x EAST --y x --offset {@offset.text} --skip-failed"
+}
+
+fn Export.timestamp(self, tick: Int, own: Offset, quirks: Quirks) -> Text {
+  offset = if quirks.drops_offset { @offset } else { own }
+  full = @survey.start.timestamp(@survey.micros_at(tick), offset)
+  local = full[..full.size - offset.text.size].replace("T", " ")
+  short = if quirks.drops_seconds { local.trim_suffix(":00") } else { local[..] }
+  "{short}{if quirks.drops_offset { "" } else { offset.text }}"
+}
+
+pub fn Export.fixes(self) -> Text {
+  var text = "taken,y,East,X,Tag\n"
+  for row, (animal, tick, _, own) in @survey.sightings {
+    spot = @survey.spot_at(animal, tick) else panic("this sighting is at that tick")
+    quirks = @quirks[row % 5]
+    position = @survey.grid.position(spot.x, spot.y)
+    text.add("{@timestamp(tick, own, quirks)},{row},{position},{animal.name}\n")
+    match quirks.after {
+      :nothing => {}
+      :blank(cells) => text.add(" ,".repeat(cells) + "\n")
+      :failed(other, at, x, y) =>
+        text.add("{@timestamp(at, own, quirks)},{row},{x.text},{y.text},{other.name}\n")
+    }
+  }
+
+  text
+}
+
+pub fn Export.expected_counts(self) -> Text {
+  fillers = List.filled_by(@survey.sightings.size, row => @quirks[row % 5].after)
+  var text = ""
+  for animal in Animal.all {
+    failed = fillers.count(filler => filler is :failed(other, _, _, _) and other == animal)
+    rows = failed + @survey.sightings.count(sighting => sighting.0 == animal)
+    if failed > 0 {
+      text.add("geofence: {animal.name}: {failed} of {rows} rows had no position\n")
+    }
+  }
+
+  text
 }
 
 // Tries every stretch of an animal's fixes, and keeps each good one that no longer good one holds.

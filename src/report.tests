@@ -1,6 +1,6 @@
 // Compares whole reports with the slow model.
 import ./fix_file
-import ./model { Area, Grid, Spot, Survey, covers }
+import ./model { Area, Grid, Nudge, Spot, Survey, covers }
 
 test "a report matches the model, whatever the order of the rows" (survey: Survey) {
   zones = script.parse(survey.script())
@@ -13,14 +13,21 @@ test "a report matches the model, whatever the order of the rows" (survey: Surve
   }
 }
 
-test "a zone holds just the spots that the model's does" (grid: Grid, area: Area) {
+test "a zone holds just the spots that the model's does, and the same a hair away" (
+  grid: Grid,
+  area: Area,
+) {
   zones = script.parse("max_gap = 0s  zone z = {grid.source(area)}")
   var reader = fix_file.Reader(), expected = List<Text>()
   reader.add_line("animal,time,x,y")
   for x in 0..=6 {
     for y in 0..=6 {
-      reader.add_line("at {x} {y},2026-05-01T06:00:00Z,{grid.position(x, y)}")
-      if covers(area, Spot { x, y }) { expected.push("at {x} {y}") }
+      for way in 0..9 {
+        nudge = Nudge { x: way % 3 - 1, y: way / 3 - 1 }
+        if grid.is_off_map(Spot { x, y }, nudge) { continue }
+        reader.add_line("at {x} {y} {way},2026-05-01T06:00:00Z,{grid.position(x, y, nudge)}")
+        if covers(area, Spot { x, y }, nudge) { expected.push("at {x} {y} {way}") }
+      }
     }
   }
 

@@ -39,6 +39,21 @@ cmp expected out
 sed 's/,seconds,/,duration,/; s/,29940,/,8h19m0s,/; s/,29880,/,8h18m0s,/' expected > expected_cells
 tr -s ' ' , < out | cmp expected_cells -
 
+# So does an export of those fixes, where the one at 08:20 is outside by only its twentieth place.
+# Each fix is followed by a failed one and a blank row.
+awk -F, 'NR == 1 { print "tag,taken,east,north"; next } {
+  taken = substr($2, 1, 10) " " substr($2, 12, 5)
+  printf "%s,%s,%s,%s\n", $1, taken, $3 == "0.2" ? $3 : "0.20000000000000000001", $4
+  printf "%s,%s:30,NA,\n,,,\n", $1, taken
+}' fixes > export
+"$PROGRAM" --csv --animal tag --time taken --x east --y north --offset Z --skip-failed \
+  zones export > out 2> err
+cmp expected out
+awk 'BEGIN {
+  for (animal = 0; animal < 1000; animal++)
+    printf "geofence: elk-%03d: 1000 of 2000 rows had no position\n", animal
+}' | cmp - err
+
 # One notch that cuts a billionth through the spine is found.
 saw -0.000000001 > zones
 code=0
