@@ -57,12 +57,19 @@ fn followed_by_zeros(digits: [u8], zeros: Size) -> i128? {
   claim if exact <= max_units { result == exact } else { result is none }
 
   var value: i128 = 0
-  for digit in digits {
+  for at, digit in digits {
+    invariant value == value_of_digits(digits[..at], 10) and value <= max_units
+
     value = value * 10 + (digit.to_digit(10) else panic("decimal.split only gives digits"))
-    if value > max_units { return none }
+    if value > max_units {
+      proof valued_on(digits, 10, at + 1)
+      return none
+    }
   }
 
-  for _ in 0..zeros {
+  for added in 0..zeros {
+    invariant value * pow10(zeros - added) == exact and 0 <= value <= max_units
+
     value *= 10
     if value > max_units { return none }
   }

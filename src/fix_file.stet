@@ -55,6 +55,7 @@ pub type Reader {
       and (@by_animal.get(animal)?.size else 0) == count_sightings(@sightings, animal)
   }
   claim every _, failed in @failed_by_animal { failed > 0 }
+  claim every animal in @failures { @failed_by_animal.has(animal) }
 
 spec fn count_sightings(sightings: [Sighting], animal: Text) -> Int {
   sightings.count(sighting => sighting.animal == animal)
@@ -180,13 +181,10 @@ pub spec fn are_tallies_of(tallies: [Tally], failures: [Text], sightings: [Sight
 pub fn Reader.tallies(self) -> List<Tally> {
   claim are_tallies_of(result, @failures, @sightings)
 
-  var all = List<Tally>()
-  for animal, failed in @failed_by_animal {
-    all.push(Tally { animal, failed, rows: failed + (@by_animal.get(animal)?.size else 0) })
-  }
-
-  all.sort_by(tally => tally.animal[..])
-  all
+  @failed_by_animal.keys().sorted().map(animal => {
+    failed = @failed_by_animal[animal]
+    Tally { animal, failed, rows: failed + (@by_animal.get(animal)?.size else 0) }
+  })
 }
 
 // Returns the tracks in order of the animals' names.

@@ -109,6 +109,12 @@ fn make_report(options: Options) -> Findings {
   }
 }
 
+fn print_tallies(tallies: [Tally]) {
+  for Tally { animal, failed, rows } in tallies {
+    io.print_error("geofence: {animal}: {failed} of {rows} rows had no position")
+  }
+}
+
 fn main() -> u8 {
   claim make_report called or cli.read<Options> failed _
   claim before make_report(used) {
@@ -121,6 +127,12 @@ fn main() -> u8 {
   }
 
   claim if make_report failed _ { result != 0 and io.printed() == "" }
+
+  // The failed fixes are counted out after the report, just when the run succeeds.
+  claim if cli.read<Options> never failed { (print_tallies called) == (result == 0) }
+  claim before print_tallies(shown) {
+    last make_report(_) returned made and shown == made.tallies and io.printed() == made.report
+  }
 
   options = cli.read<Options>("geofence") catch e { return cli.report(e) }
   findings = make_report(options) catch failure {
@@ -142,9 +154,6 @@ fn main() -> u8 {
     return io.report(3, "geofence: the report is incomplete: {e}")
   }
 
-  for Tally { animal, failed, rows } in findings.tallies {
-    io.print_error("geofence: {animal}: {failed} of {rows} rows had no position")
-  }
-
+  print_tallies(findings.tallies)
   0
 }

@@ -22,10 +22,26 @@ fn with_seconds(text: [u8]) -> List<u8> {
   }
 }
 
+spec fn means(text: [u8], moment: Moment) -> Bool {
+  time.parsed_timestamp(text) is some((seconds, nanoseconds, _))
+    and moment.micros() == seconds * 1_000_000 + nanoseconds / 1000
+}
+
+spec fn is_completed_as(text: [u8], ending: [u8], moment: Moment) -> Bool {
+  means(text + ending, moment)
+    or (text.size >= 16 and means(text[..16] + ":00" + text[16..] + ending, moment))
+}
+
 // `offset` is for a time that has none of its own.
 pub inline fn parse(text: Str, offset: Offset?) -> Moment? {
   // A time that's written in full means what it says, whatever the offset.
   claim if time.parse(text) is some(moment) { result == moment }
+
+  // Nothing is ever added to a time but zero seconds and the given offset.
+  claim if result is some(moment) {
+    is_completed_as(text, "", moment)
+      or (offset is some(given) and is_completed_as(text, given, moment))
+  }
 
   time.parse(text) else parse_shortened(text, offset)
 }
