@@ -151,7 +151,7 @@ pub fn Reader.add_line(edit self, line: [u8]) {
         }
       }
     } else {
-      @columns = read_header(@rows.row, @format, @rows.line)
+      @columns = read_header(@rows.row, @format.headings, @rows.line)
     }
   }
 }
@@ -274,13 +274,13 @@ fn column_key(name: Str) -> Text { unpadded(name).lower_ascii() }
 
 fn is_blank(cells: [Text]) -> Bool { cells.all(cell => unpadded(cell).is_empty()) }
 
-fn is_time(cell: Str, format: Format) -> Bool { times.is_time(unpadded(cell), format.offset) }
+fn is_time(cell: Str) -> Bool { times.is_time(unpadded(cell)) }
 
 const cell_ends = ascii_set(",\n")
 
 // Two stray quotes, such as ditto marks, make one cell of all that's between them. That's valid
 // CSV, but unlike a note of several lines, such a cell holds a whole row's commas, and a time.
-fn hides_a_fix(cells: [Text], format: Format) -> Bool {
+fn hides_a_fix(cells: [Text]) -> Bool {
   claim if result {
     any cell in cells { cell.has('\n') }
   }
@@ -288,7 +288,7 @@ fn hides_a_fix(cells: [Text], format: Format) -> Bool {
   for cell in cells {
     if not cell.has('\n') { continue }
     pieces = cell.split_in(cell_ends)
-    if pieces.size > cells.size and pieces.any(piece => is_time(piece, format)) { return true }
+    if pieces.size > cells.size and pieces.any(is_time) { return true }
   }
 
   false
@@ -296,11 +296,11 @@ fn hides_a_fix(cells: [Text], format: Format) -> Bool {
 
 // A column may be named by a shortened time, unless a line ending shows that a fix has been
 // reached.
-fn runs_into_a_fix(header: [Text], format: Format) -> Bool {
+fn runs_into_a_fix(header: [Text]) -> Bool {
   has_line_end = header.any(cell => cell.chars.any(is_line_end))
   header.any(cell => time.parse(unpadded(cell)) is not none)
-    or (has_line_end and header.any(cell => is_time(cell, format)))
-    or hides_a_fix(header, format)
+    or (has_line_end and header.any(cell => is_time(cell)))
+    or hides_a_fix(header)
 }
 
 spec fn are_columns_of(columns: Columns, header: [Text], headings: Headings) -> Bool {
@@ -316,19 +316,19 @@ spec fn is_only_column(header: [Text], name: Str, position: Int) -> Bool {
     and every at, cell in header { (column_key(cell) == column_key(name)) == (at == position) }
 }
 
-fn read_header(cells: [Text], format: Format, line: Int) -> Columns {
-  claim if succeeds { are_columns_of(result, cells, format.headings) }
+fn read_header(cells: [Text], headings: Headings, line: Int) -> Columns {
+  claim if succeeds { are_columns_of(result, cells, headings) }
 
   keys = cells.map(cell => column_key(cell))
   columns = Columns {
-    animal: find_column(keys, format.headings.animal, line),
-    time: find_column(keys, format.headings.time, line),
-    x: find_column(keys, format.headings.x, line),
-    y: find_column(keys, format.headings.y, line),
+    animal: find_column(keys, headings.animal, line),
+    time: find_column(keys, headings.time, line),
+    x: find_column(keys, headings.x, line),
+    y: find_column(keys, headings.y, line),
     count: keys.size,
   }
 
-  if runs_into_a_fix(cells, format) {
+  if runs_into_a_fix(cells) {
     message = "the header runs on into a fix, so check its quotes and its line ending"
     fail BadLine { line, message }
   }
@@ -360,7 +360,7 @@ spec fn says(cells: [Text], columns: Columns, format: Format, sighting: Sighting
 
 spec fn is_readable(cells: [Text], columns: Columns, format: Format) -> Bool {
   cells.size == columns.count
-    and not hides_a_fix(cells, format)
+    and not hides_a_fix(cells)
     and is_name(unpadded(cells[columns.animal]))
     and times.parse(unpadded(cells[columns.time]), format.offset) is not none
     and if has_no_position(cells, columns) {
@@ -396,7 +396,7 @@ fn read_row(cells: [Text], columns: Columns, format: Format, line: Int) -> (Str,
       }
   }
 
-  if hides_a_fix(cells, format) {
+  if hides_a_fix(cells) {
     message = "a quoted cell runs on into another fix, so look for a stray quote"
     fail BadLine { line, message }
   }
@@ -438,7 +438,7 @@ fn bad_time(line: Int, cell: Str, format: Format) -> BadLine {
 
   expected = "a time with its offset from UTC, such as 2026-05-01T06:30:00Z"
   var problem = bad_cell(line, column, cell, expected)
-  if is_time(cell, format) {
+  if times.lacks_offset(cell) {
     problem.message.add("; use --offset for times that have none")
   }
 

@@ -228,9 +228,12 @@ test "a message calls a named column by its name" {
 }
 
 test "a time that only lacks an offset is refused with a hint" {
-  text = each("2026-05-01 06:00", "2026-05-01T06:00:00.5")
+  text = each("2026-05-01 06:00", "2026-05-01T06:00:00.5", "2016-12-31 16:59:60")
   expect mistake(header + "elk,{text},1,2").ends_with("; use --offset for times that have none")
-  expect mistake(header + "elk,2026-05-01,1,2").ends_with(`but is "2026-05-01"`)
+  for wrong in ["2026-05-01", "2026-05-01 06:60", "2026-05-01T06:00:60Z"] {
+    expect mistake(header + "elk,{wrong},1,2").ends_with("but is \"{wrong}\"")
+  }
+
   expect mistake(header + "elk,2026-05-01,1,2", Format { offset: "Z" })
     == `2: time should be a date and a time, such as 2026-05-01 06:30:00, but is "2026-05-01"`
 }
@@ -247,7 +250,8 @@ test "swallowed rows are refused, whichever form their times have" {
 
 test "a swallowed row is refused even at a leap second in local time" {
   file = "animal,time,x,y,note\nelk,2016-12-31 16:00,0,0,\"\nelk,2016-12-31 16:59:60,50,0,\""
-  expect mistake(file, Format { offset: "-07:00" }).ends_with("look for a stray quote")
+  format = each(Format {}, Format { offset: "-07:00" }, Format { offset: "+02:00" })
+  expect mistake(file, format).ends_with("look for a stray quote")
 }
 
 test "a column can be named by a shortened time, but not by a full one" {

@@ -53,7 +53,18 @@ fn parse_shortened(text: Str, offset: Offset?) -> Moment? {
   time.parse(full)
 }
 
-// Whether this is a time in any of its forms, even one that lacks an offset that wasn't given.
-pub fn is_time(text: Str, offset: Offset?) -> Bool {
-  parse(text, offset) is not none or parse(text, "Z") is not none
+// Whether this has the form of a time with no offset of its own.
+pub fn lacks_offset(text: Str) -> Bool {
+  var full = with_seconds(text)
+
+  // Which minute can have a leap second depends on the offset, so here any of them can.
+  if full.size > end_of_minutes and full[end_of_minutes..].starts_with(":60") {
+    full[end_of_minutes + 1] = '0'
+  }
+
+  full.push('Z')
+  time.parse(full) is not none
 }
+
+// Whether this is a time in any of its forms.
+pub fn is_time(text: Str) -> Bool { parse(text, none) is not none or lacks_offset(text) }
