@@ -3,8 +3,9 @@
 ## Open questions about the spec
 - **May a column be named by a time that has no seconds or no offset?** A column that's named by a
   full time is refused, as a header that ran on into a fix. A name such as `2026-05-01 06:00` has
-  always been accepted, so we refuse it only if the header also has a line ending inside it, such as
-  U+2028. That header has swallowed rows, which would otherwise be lost without warning.
+  always been accepted, so we refuse it only after a line ending inside the header, such as U+2028.
+  We also refuse a name that ends in any line ending but LF and then a time. Such a header has most
+  likely swallowed rows, which would otherwise be lost without warning.
 
 ## Rules that must always hold
 1. A fix exactly on the edge of a circle or a polygon is inside that shape.

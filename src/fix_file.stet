@@ -294,13 +294,25 @@ fn hides_a_fix(cells: [Text]) -> Bool {
   false
 }
 
-// A column may be named by a shortened time, unless a line ending shows that a fix has been
-// reached.
+// A column may be named by a shortened time, but after a line ending, such a time is a fix's.
 fn runs_into_a_fix(header: [Text]) -> Bool {
-  has_line_end = header.any(cell => cell.chars.any(is_line_end))
-  header.any(cell => time.parse(unpadded(cell)) is not none)
-    or (has_line_end and header.any(cell => is_time(cell)))
-    or hides_a_fix(header)
+  if header.any(cell => time.parse(unpadded(cell)) is not none) or hides_a_fix(header) {
+    return true
+  }
+
+  first = header.find_where(cell => cell.chars.any(is_line_end)) else return false
+  header[first..].any(cell => is_time(last_row_in(unpadded(cell))))
+}
+
+// CSV doesn't know line endings such as U+2028, so one of them leaves the next row's first cell
+// joined to this one.
+fn last_row_in(cell: Str) -> Str {
+  var start = 0
+  for (at, c) in unicode.char_indices(cell) {
+    if c != '\n' and is_line_end(c) { start = at + c.utf8_size() }
+  }
+
+  cell[start..]
 }
 
 spec fn are_columns_of(columns: Columns, header: [Text], headings: Headings) -> Bool {

@@ -260,6 +260,20 @@ test "a column can be named by a shortened time, but not by a full one" {
   expect mistake("animal,time,x,y,2026-05-01T06:00:00Z").starts_with("1: the header runs on")
 }
 
+test "a shortened time in the header is only taken for a fix after a line ending" {
+  file = "animal,time,x,y,2026-05-01 06:00,\"field\nnote\"\nelk,2026-05-01T06:00:00Z,1,2,,"
+  expect summary(file).size == 1
+  expect mistake("note,animal,time,x,y,\"\n\",elk,2026-05-01 06:00,1,2,")
+    .starts_with("1: the header runs on")
+}
+
+test "a header that never ends is refused when the time is the first column" {
+  line_end = each("\u{2028}", "\u{85}", "\u{c}")
+  hidden = "2026-05-01 06:30" + each("", ":00", ":00Z")
+  expect mistake("time,animal,x,y,note{line_end}{hidden},elk,0,0,limping")
+    .starts_with("1: the header runs on")
+}
+
 const skipping = Format { skips_failed: true }
 
 test "a fix has failed if its x and y are each empty or NA, in any case" {
