@@ -25,9 +25,6 @@
 
 ## Other rules that a user would notice
 - A silence of exactly `max_gap` doesn't end a visit. `max_gap` may be zero, but not negative.
-- `max_gap` may have a fraction, as in `1.5d`, and is rounded down to the microsecond. A day is 24
-  hours. Its units go from largest to smallest, and months are refused. It also takes `ms`, `w`, `y`
-  (365 days), longer names such as `min`, and ISO 8601, as in `PT1H`.
 - A visit runs from its first fix to its last, so one with a single fix lasts `0s`.
 - An animal has no row for a zone that it never visits. With no visits at all, only the heading is
   printed, and the exit code is 0.

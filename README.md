@@ -33,7 +33,7 @@ argument or a file that can't be read, and with 3 if the report couldn't be writ
 
 | Write | For |
 |-|-|
-| `max_gap = 1h30m` | The longest silence within a visit, in `s`, `m`, `h` or `d`. Every script sets it, once. |
+| `max_gap = 1h30m` | The longest silence within a visit, in the units below. Every script sets it, once. |
 | `shape NAME = …` | A building block, which isn't reported. |
 | `zone NAME = …` | A zone to report. It can be a building block too. |
 | `circle((x, y), radius)` | A circle, with its boundary. |
@@ -45,6 +45,23 @@ argument or a file that can't be read, and with 3 if the report couldn't be writ
 An operator can repeat, from left to right, as in `a minus b minus c`. To mix operators, use
 parentheses. A name has letters, digits and underscores, and is defined before it's used. Lines may
 break between any two tokens, and `#` starts a comment.
+
+`max_gap` takes these units, from largest to smallest and with no spaces, as in `1d12h` or `1.5d`.
+
+| Unit | Also written | Length |
+|-|-|-|
+| `y` | | 365 days |
+| `w` | `week`, `weeks` | 7 days |
+| `d` | `day`, `days` | 24 hours |
+| `h` | `hr`, `hrs`, `hour`, `hours` | 60 minutes |
+| `m` | `min`, `mins`, `minute`, `minutes` | 60 seconds |
+| `s` | `sec`, `secs`, `second`, `seconds` | a second |
+| `ms` | `msec` | a thousandth of a second |
+| `us` | `usec` | a millionth of a second |
+| `ns` | | a billionth of a second |
+
+So `m` is a minute, and there's no unit for months. ISO 8601 works too, as in `P1DT1H30M`. The total
+is rounded down to the microsecond.
 
 A polygon that crosses or touches itself is rejected before any fixes are read:
 

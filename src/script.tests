@@ -79,6 +79,24 @@ test gap_of {
   "0.0000019s" => 1us
 }
 
+test "each unit of a gap has the length that README.md gives" {
+  for (names, length) in [
+    ("y", 365 * 24h),
+    ("w week weeks", 7 * 24h),
+    ("d day days", 24h),
+    ("h hr hrs hour hours", 60m),
+    ("m min mins minute minutes", 60s),
+    ("s sec secs second seconds", 1s),
+    ("ms msec", 1s / 1000),
+    ("us usec", 1s / 1_000_000),
+  ] {
+    for name in names.words() { expect gap_of("3{name}") == 3 * length }
+  }
+
+  expect gap_of("3000ns") == 3us
+  expect gap_of("P1DT1H30M") == 25h + 30m
+}
+
 test "a gap is the sum of its parts" (days: u16, hours: u16, minutes: u16, seconds: u32) {
   total = ((Int(days) * 24 + hours) * 60 + minutes) * 60 + seconds
   expect gap_of("{days}d{hours}h{minutes}m{seconds}s") == total * 1s
