@@ -78,15 +78,53 @@ A polygon that crosses or touches itself is rejected before any fixes are read:
     elk-7,2026-05-01 09:00:00+02:00,40.25,180
 
 This is CSV in UTF-8. The header names those four columns, in any order, and others are ignored. The
-rows can be in any order too. A time has to end in `Z` or its offset from UTC.
+rows can be in any order too, and a blank one, such as `,,,`, is ignored. A time may leave out its
+seconds. It has to end in `Z` or its offset from UTC, unless you give `--offset`.
 
 Coordinates, here and in the script, are in any one flat unit, such as UTM meters. They run from
-minus a billion to a billion, with up to 9 decimal places. A finer one is refused, and never rounded.
+minus a billion to a billion, with up to 20 decimal places in a fix and 9 in the script. A finer one
+is refused, and never rounded.
 
-Five million fixes against a smooth polygon of 10,000 corners take about 6 seconds and 600 MB. Each
-fix is tried against every shape, so a million fixes against 2,000 small polygons, or one very jagged
-one, take about 40 seconds. Checking an outline takes a second for 200,000 corners, and 25 for a
-million.
+**Two mistakes get no message, so check for them yourself:**
+- A last row with no line ending is accepted. So a download that was cut off within its last number
+  is misread: a `y` of 45 becomes 4.
+- Names that only look alike are different animals, such as `Elk` and `elk`, or an `é` that's typed
+  as one character and as two. Each gets only its own fixes, so a visit can be split, or can miss a
+  fix outside the zone.
+
+### Reading an export
+
+`examples/export.csv` is a download as it came, which begins:
+
+    event-id,timestamp,individual-local-identifier,utm-easting,utm-northing,x
+    1,2026-05-01 06:00:20.000,elk-7,511945.50401883994,4869965.122348435,0.2
+    2,2026-05-01 07:00:47.000,elk-7,,,0.1
+
+To read it:
+
+    $ tmp/main --animal individual-local-identifier --time timestamp \
+        --x utm-easting --y utm-northing --offset Z --skip-failed \
+        examples/study.zones examples/export.csv
+    animal  zone  first                 last                  duration  fixes
+    elk-7   den   2026-05-01T06:00:20Z  2026-05-01T08:00:05Z  1h59m45s      2
+    geofence: elk-7: 2 of 5 rows had no position
+
+| Option | What it does |
+|-|-|
+| `--animal NAME`, `--time NAME`, `--x NAME`, `--y NAME` | Each reads that column in place of the usual one. |
+| `--offset Z`, `--offset -07:00` | Gives the offset from UTC of every time that has none of its own. It's one fixed offset, which doesn't follow daylight saving. |
+| `--skip-failed` | Takes a row whose x and y are each empty or `NA` for a failed fix, in place of refusing it. |
+
+A failed fix is silence: it neither ends a visit nor counts in one, and `max_gap` is measured between
+the real fixes on either side. After the report, standard error gets a line for each animal that has
+failed fixes. Both of its numbers include repeated rows.
+
+### Speed
+
+Five million fixes against a smooth polygon of 10,000 corners take about 7 seconds and 250 MB, or 10
+seconds as an export with 20 decimal places. Each fix is tried against every shape, so a million
+fixes against 2,000 small polygons, or one very jagged one, take about 40 seconds. Checking an
+outline takes a second for 200,000 corners, and 25 for a million.
 
 ## What's proved, and what's tested
 
@@ -109,21 +147,34 @@ runs that finish: that the program doesn't crash on damaged input is only tested
 - Telling statements apart, looking up names, and grouping operators and parentheses are only tested.
 
 **The zones**
-- Whether a point is in a circle or a polygon is worked out with no rounding or overflow, and a point
-  on the boundary is inside. Off the boundary, a polygon follows the even-odd rule.
+- Whether a point of up to 20 decimal places is in a circle or a polygon is worked out with no
+  rounding or overflow, and a point on the boundary is inside. Off the boundary, a polygon follows
+  the even-odd rule.
 - Union, intersection and subtraction have their exact meaning at any depth. A point on the edge of a
   subtracted shape is outside the result.
 
 **The fixes**
-- A row's animal, time and position come from the columns that the header names. A row is accepted
-  just when it has as many cells as the header, those four can be read, and no quoted cell of several
-  lines seems to hide another fix. One that's refused stops the run. Spotting a hidden fix, dropping
+- A row's animal, time and position come from the columns that have the names asked for, each of which
+  is in the header just once. That each option sets what it says, and how names match, are only tested.
+- Every row after the header that isn't blank is used, is counted as failed, or stops the run. It's
+  accepted just when it has as many cells as the header, no quoted cell of several lines seems to hide
+  another fix, its animal and time can be read, and either both coordinates can be read or failed
+  fixes are being skipped and it's one. Telling that a row is blank, spotting a hidden fix, dropping
   the spaces around a cell, and which names are allowed are only tested.
-- Each row reaches its own animal's track, in order of time. None is lost, apart from exact repeats,
-  and none is made up. Rows that can all be read are refused just when an animal is in two places at
-  once.
-- Putting the rows in another order, or repeating one, changes neither the report's rows nor whether
-  there's a report. Which mistake is named may change.
+- A coordinate has exactly the value of the digits that Stet's decimal reader finds in its text, or is
+  refused. One that's in range, with up to 20 decimal places, is never refused. Which spellings are
+  numbers, and printing a position in a message, are only tested.
+- A time that's written in full means what it says, whatever `--offset` is. Nothing is ever added to a
+  time but zero seconds and that offset. That the shortened forms are accepted is only tested.
+- Each real fix reaches its own animal's track, in order of time. None is lost, apart from exact
+  repeats, and none is made up, so a failed fix is in no track. Rows that can all be read are refused
+  just when an animal is in two places at once.
+- Only the real fixes' animals, times and positions decide the report's rows, and whether there's a
+  conflict. So putting the rows in another order, repeating one, or deleting the failed ones changes
+  neither. Which mistake is named may change.
+- Each animal that has failed fixes gets one count, in order of their names, with the right two
+  numbers. The counts are handed on for printing after the report, just when the exit code is 0. The
+  wording of their lines is only tested.
 - These start from the rows of cells that Stet's CSV reader gives. That every line of the file gets
   to it, that it splits them rightly and that a good header is accepted are only tested.
 
@@ -135,11 +186,14 @@ runs that finish: that the program doesn't crash on damaged input is only tested
   never silent for longer than `max_gap`, with times taken to the microsecond.
 - The table and the CSV are each given those values, and the exact duration, as the row's cells. The
   headings, padding, quoting and dropping of zeros from the CSV's seconds are only tested.
-- Once the arguments are accepted, exit code 0 means that the output is that report and nothing else,
-  in the layout that was asked for. If the script or the fixes are refused, no report is printed and
-  the code isn't 0. Which code it is, and the messages with their lines and columns, are only tested.
+- Once the arguments are accepted, exit code 0 means that standard output is that report and nothing
+  else, in the layout that was asked for. If the script or the fixes are refused, no report is printed
+  and the code isn't 0. Which code it is, and the messages with their lines and columns, are only
+  tested.
 
 The main test compares the table and the CSV with a slow model, `src/model.tests`, both directly and
 through the command. It generates convex and concave shapes, anywhere on the map, and unsorted fixes
-from a microsecond to months apart, in several offsets from UTC. Another test checks the even-odd
-rule against the angle that an outline turns through, and `test/large.sh` runs a million fixes.
+from a microsecond to months apart, in several offsets from UTC. The model also writes its fixes as an
+export, with other headings, shortened times, failed fixes and blank rows, which has to give the same
+report. Another test checks the even-odd rule against the angle that an outline turns through, and
+`test/large.sh` runs a million fixes, both plain and as an export.
