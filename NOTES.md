@@ -1,11 +1,12 @@
 # Notes
 
 ## Open questions about the spec
-- **May a column be named by a time that has no seconds or no offset?** A column that's named by a
-  full time is refused, as a header that ran on into a fix. A name such as `2026-05-01 06:00` has
-  always been accepted, so we refuse it only after a line ending inside the header, such as U+2028.
-  We also refuse a name that ends in any line ending but LF and then a time. Such a header has most
-  likely swallowed rows, which would otherwise be lost without warning.
+- **Should an estimate take in any of a silence that's longer than `max_gap`?** The ticket for
+  `--estimate` adds half the time to the fix on each side of a visit, and makes no exception for an
+  outage. But rule 6 and SPEC.md say that an outage never counts as time in a zone, and a collar
+  that died for a month would add two weeks to a visit. So we keep rule 6, and add nothing on that
+  side, as where there's no fix at all. That holds whether the fix beyond the silence is inside the
+  zone or outside it.
 
 ## Rules that must always hold
 1. A fix exactly on the edge of a circle or a polygon is inside that shape.
@@ -17,15 +18,23 @@
    which edges are at fault. A sound polygon is never rejected.
 5. A visit is a whole, unbroken run of one animal's fixes inside the zone, and every fix inside the
    zone is in exactly one visit.
-6. A silence longer than I allow never counts as time spent in a zone.
+6. A silence longer than I allow never counts as time spent in a zone, in a duration or an estimate.
 7. The order of the rows in my file doesn't change the report.
 8. An export gives the same report as the same fixes under the usual headings, with full times and
    with the failed rows deleted.
 9. Every row that isn't blank is used, is counted as failed, or stops the run.
+10. `--estimate` only adds a column. The visits, their order and their other cells are the same with
+    it and without it.
+11. An estimate is never less than its visit's duration.
+12. No stretch of time is counted in two of an animal's visits to one zone.
 
 ## Other rules that a user would notice
-- A silence of exactly `max_gap` doesn't end a visit. `max_gap` may be zero, but not negative.
+- A silence of exactly `max_gap` doesn't end a visit, and half of it counts in an estimate. `max_gap`
+  may be zero, but not negative.
 - A visit runs from its first fix to its last, so one with a single fix lasts `0s`.
+- A visit's estimate is its duration, plus half the time since the animal's real fix just before it,
+  plus half the time until its real fix just after. Nothing is added on a side that has no fix within
+  `max_gap`. The total is rounded down to the microsecond, once.
 - An animal has no row for a zone that it never visits. With no visits at all, only the heading is
   printed, and the exit code is 0.
 - Only the first mistake is reported, such as the first pair of edges that meet, and no report is
@@ -39,6 +48,9 @@
 - Column names are matched in any case of A to Z, without the spaces around them. That goes for the
   names given to `--animal`, `--time`, `--x` and `--y` too, so one of only spaces is empty, and
   `--x Y` by itself names one column for two. A message calls a column what the option called it.
+- A column that's named by a full time is refused, as a header that ran on into a fix. A name such as
+  `2026-05-01 06:00`, with no seconds or no offset, is refused only after a line ending inside the
+  header, such as U+2028. So is a name that ends in any line ending but LF and then a time.
 - A row whose cells are all empty or only spaces is ignored, even before the header. Every other row
   has as many cells as the header.
 - A row that can't be read stops the run, as do spaces outside a cell's quotes and lines of fixes that
