@@ -128,6 +128,23 @@ pub fn visits_by_zone(script: Script, track: Track) -> List<List<Visit>> {
     .map(inside => group_into_visits(track.fixes, inside, script.max_gap))
 }
 
+// The time from the fix before `at` to the fix at `at`, during which the animal crossed a boundary.
+// It's zero where there's nothing to go by: at either end of the track, and across an outage.
+fn crossing_window(fixes: [Fix], max_gap: Duration, at: Int) -> Duration {
+  if not (0 < at < fixes.size) { return 0s }
+  silence = fixes[at].time - fixes[at - 1].time
+  if silence <= max_gap { silence } else { 0s }
+}
+
+// How long a visit lasted, if the animal came and went halfway between two fixes.
+pub fn Visit.estimate(self, track: Track, max_gap: Duration) -> Duration {
+  require @first <= @last < track.fixes.size
+
+  arriving = crossing_window(track.fixes, max_gap, @first)
+  leaving = crossing_window(track.fixes, max_gap, @last + 1)
+  track.fixes[@last].time - track.fixes[@first].time + (arriving + leaving) / 2
+}
+
 // At every instant of a visit, the animal has been seen in the zone within the allowed gap, and
 // it's next seen there too.
 pub proof fn no_outage_counts(script: Script, track: Track, zone: Size, visit: Visit, at: Size) {

@@ -1,18 +1,30 @@
 import ./geometry { Number, Point }
 
-// Takes each fix as a time and an x, and gives the first and last fix of each visit to each zone.
-fn visits_for(max_gap: Str, fixes: [(Duration, Int)]) -> List<List<(Int, Int)>> {
-  zones = script.parse(
+fn near_and_far(max_gap: Str) -> Script {
+  script.parse(
     "max_gap = {max_gap} zone near = circle((0, 0), 1) zone far = circle((0, 0), 9) minus near"
   )
-  track = Track("elk", fixes.map(((after, x)) => Fix {
+}
+
+// Takes each fix as a time and an x.
+fn track_of(fixes: [(Duration, Int)]) -> Track {
+  Track("elk", fixes.map(((after, x)) => Fix {
     time: Moment.epoch() + after,
     point: Point { x: Number(x), y: 0 }.fine(),
     line: 0,
   }))
+}
 
-  visits_by_zone(zones, track)
+// Gives the first and last fix of each visit to each zone.
+fn visits_for(max_gap: Str, fixes: [(Duration, Int)]) -> List<List<(Int, Int)>> {
+  visits_by_zone(near_and_far(max_gap), track_of(fixes))
     .map(visits => visits.map(visit => (Int(visit.first), Int(visit.last))))
+}
+
+fn estimates_for(max_gap: Str, fixes: [(Duration, Int)]) -> List<List<Duration>> {
+  (zones, track) = (near_and_far(max_gap), track_of(fixes))
+  visits_by_zone(zones, track)
+    .map(visits => visits.map(visit => visit.estimate(track, zones.max_gap)))
 }
 
 test "one fix outside ends a visit, and one fix inside is a visit" {
@@ -33,3 +45,32 @@ test "a gap of days ends a visit at just that length" {
 }
 
 test "no fixes make no visits" { expect visits_for("1h", []) == [[], []] }
+
+test "an estimate puts each crossing halfway between two fixes" {
+  expect estimates_for("3h", [(5h, 10), (6h, 0), (7h, 0), (7h + 30m, 10)]) == [[1h + 45m], []]
+}
+
+test "an estimate adds nothing before the first fix or after the last" {
+  expect estimates_for("3h", [(6h, 0)]) == [[0s], []]
+  expect estimates_for("3h", [(6h, 0), (7h, 5), (9h, 0)]) == [[30m, 1h], [90m]]
+}
+
+test "an estimate is rounded down once" {
+  expect estimates_for("1h", [(0us, 5), (1us, 0), (2us, 5)]) == [[1us], [0us, 0us]]
+  expect estimates_for("1h", [(0us, 5), (3us, 0), (5us, 5)]) == [[2us], [1us, 1us]]
+}
+
+test "an estimate takes in none of a silence that's longer than the script allows" {
+  expect estimates_for("1h", [(0h, 10), (1h, 0), (2h, 10)]) == [[1h], []]
+  expect estimates_for("1h", [(0h, 10), (1h + 1us, 0), (2h + 1us, 10)]) == [[30m], []]
+  expect estimates_for("1h", [(0h, 10), (1h, 0), (2h + 1us, 10)]) == [[30m], []]
+  expect estimates_for("0s", [(0s, 10), (1s, 0), (2s, 10)]) == [[0s], []]
+
+  // The animal is inside on both sides of this outage.
+  expect estimates_for("1h", [(0h, 0), (1h, 0), (720h, 0), (721h, 10)]) == [[1h, 30m], []]
+}
+
+test "an estimate can be thousands of years long" {
+  age = 4000 * 365 * 24h
+  expect estimates_for("5000y", [(0h, 10), (age, 0), (age * 2, 10)]) == [[age], []]
+}
