@@ -16,6 +16,7 @@ data Options {
   script: cli.File,  // the zones, and how long a collar may be silent
   fixes: cli.FileOrDash,  // CSV with a row for each fix, or - for standard input
   csv: Bool,  // print CSV in place of a table
+  estimate: Bool,  // add a column that estimates how long each visit really lasted
   animal: Text = "animal",  // the column that names the animal
   time: Text = "time",  // the column that has the time
   x: Text = "x",  // the column that has the x coordinate
@@ -76,11 +77,15 @@ fn read_collars(file: cli.FileOrDash, format: Format) -> Collars {
   Collars { tracks: reader.finish(), tallies }
 }
 
-spec fn is_laid_out(text: [u8], rows: [report.Row], is_csv: Bool) -> Bool {
-  if is_csv {
-    last report.as_csv(shown) returned written and shown == rows and written == text
+spec fn is_laid_out(text: [u8], rows: [report.Row], options: Options) -> Bool {
+  if options.csv {
+    last report.as_csv(shown, options.estimate) returned written
+      and shown == rows
+      and written == text
   } else {
-    last report.as_table(shown) returned written and shown == rows and written == text
+    last report.as_table(shown, options.estimate) returned written
+      and shown == rows
+      and written == text
   }
 }
 
@@ -96,7 +101,7 @@ fn make_report(options: Options) -> Findings {
   claim if succeeds {
     last read_script(options.script) returned script_read
       and last read_collars(options.fixes, options.format()) returned collars_read
-      and is_laid_out(result.report, report.rows_for(script_read, collars_read.tracks), options.csv)
+      and is_laid_out(result.report, report.rows_for(script_read, collars_read.tracks), options)
       and result.tallies == collars_read.tallies
   }
 
@@ -104,7 +109,11 @@ fn make_report(options: Options) -> Findings {
   Collars { tracks, tallies } = take read_collars(options.fixes, options.format())
   rows = report.rows(zones, tracks)
   Findings {
-    report: if options.csv { report.as_csv(rows) } else { report.as_table(rows) },
+    report: if options.csv {
+      report.as_csv(rows, options.estimate)
+    } else {
+      report.as_table(rows, options.estimate)
+    },
     tallies,
   }
 }

@@ -9,9 +9,16 @@ import ./visits { Visit, presence, visits_among, visits_by_zone, visits_to }
 
 part report_proofs, order_proofs
 
-pub data Row { animal: Text, zone: Text, first: Moment, last: Moment, fixes: Int }
+pub data Row {
+  animal: Text,
+  zone: Text,
+  first: Moment,
+  last: Moment,
+  fixes: Int,
+  estimate: Duration,
+}
 
-spec fn row_for(track: Track, zone: Zone, visit: Visit) -> Row {
+spec fn row_for(track: Track, zone: Zone, visit: Visit, max_gap: Duration) -> Row {
   require visit.first <= visit.last < track.fixes.size
 
   Row {
@@ -20,13 +27,15 @@ spec fn row_for(track: Track, zone: Zone, visit: Visit) -> Row {
     first: track.fixes[visit.first].time,
     last: track.fixes[visit.last].time,
     fixes: visit.last - visit.first + 1,
+    estimate: visit.estimate(track, max_gap),
   }
 }
 
 spec fn rows_for_zone(script: Script, track: Track, zone: Int) -> [Row] {
   require 0 <= zone < script.zones.size
 
-  visits_to(script, zone, track).map(visit => row_for(track, script.zones[zone], visit))
+  visits_to(script, zone, track)
+    .map(visit => row_for(track, script.zones[zone], visit, script.max_gap))
 }
 
 // The rows for the script's first `zones` zones.
@@ -63,6 +72,7 @@ pub fn rows(script: Script, tracks: [Track]) -> List<Row> {
           first: track.fixes[visit.first].time,
           last: track.fixes[visit.last].time,
           fixes: visit.last - visit.first + 1,
+          estimate: visit.estimate(track, script.max_gap),
         })
       }
     }
@@ -91,47 +101,80 @@ spec fn shows_time(cell: [u8], moment: Moment) -> Bool {
   time.parsed_timestamp(cell) is some((s, n, _)) and s == seconds and n == nanoseconds
 }
 
-// Whether these are a row's cells, given how its duration is written.
-spec fn shows_row(cells: [Text], row: Row, duration: [u8]) -> Bool {
-  cells.size == 6
+// Whether these are a row's cells, given how its duration and its estimate are written.
+spec fn shows_row(
+  cells: [Text],
+  row: Row,
+  duration: [u8],
+  estimate: [u8],
+  has_estimate: Bool,
+) -> Bool {
+  cells.size == (if has_estimate { 7 } else { 6 })
     and cells[0] == row.animal
     and cells[1] == row.zone
     and shows_time(cells[2], row.first)
     and shows_time(cells[3], row.last)
     and cells[4] == duration
     and cells[5] == signed_decimal(row.fixes)
+    and (not has_estimate or cells[6] == estimate)
 }
 
 spec fn microseconds(row: Row) -> Int { row.last.micros() - row.first.micros() }
 
-pub fn as_table(report: [Row]) -> Text {
+pub fn as_table(report: [Row], has_estimate: Bool = false) -> Text {
   // Below the heading, there's a line for each row.
   claim last unicode.format_table(lines, _) returned text
     and result == text
     and lines.size == report.size + 1
     and every i, row in report {
-      shows_row(lines[i + 1], row, time.duration_text(1000 * microseconds(row)))
+      shows_row(
+        lines[i + 1],
+        row,
+        time.duration_text(1000 * microseconds(row)),
+        time.duration_text(1000 * row.estimate.micros()),
+        has_estimate,
+      )
     }
 
   var lines: List<List<Text>> = [["animal", "zone", "first", "last", "duration", "fixes"]]
+  if has_estimate { lines[0].push("estimate") }
   for row in report {
     duration = time.format_duration(row.last - row.first)
-    lines.push([row.animal, row.zone, utc(row.first), utc(row.last), duration, "{row.fixes}"])
+    var cells: List<Text> = [
+      row.animal,
+      row.zone,
+      utc(row.first),
+      utc(row.last),
+      duration,
+      "{row.fixes}",
+    ]
+    if has_estimate { cells.push(time.format_duration(row.estimate)) }
+    lines.push(cells)
   }
 
-  unicode.format_table(lines, [:left, :left, :left, :left, :right, :right])
+  unicode.format_table(lines, [:left, :left, :left, :left, :right, :right, :right])
 }
 
 type Seconds = Decimal(6)
 
-pub fn as_csv(report: [Row]) -> Text {
+fn in_seconds(length: Duration) -> Text {
+  Seconds.units(length.micros()).text().without_trailing_zeros()
+}
+
+pub fn as_csv(report: [Row], has_estimate: Bool = false) -> Text {
   // Below the heading, there's a line for each row.
   claim csv.Writer.write_row.calls.size == report.size + 1
   claim before csv.Writer.write_row(_, cells) {
     line = csv.Writer.write_row.calls.size
     line == 0
       or (report.get(line - 1) is some(row)
-        and shows_row(cells, row, Seconds.units(microseconds(row)).text().without_trailing_zeros()))
+        and shows_row(
+          cells,
+          row,
+          Seconds.units(microseconds(row)).text().without_trailing_zeros(),
+          Seconds.units(row.estimate.micros()).text().without_trailing_zeros(),
+          has_estimate,
+        ))
   }
 
   claim last csv.Writer.take_text(_) returned text
@@ -140,10 +183,21 @@ pub fn as_csv(report: [Row]) -> Text {
 
   // This marks a name that a spreadsheet would run as a formula.
   var writer = csv.Writer.for_people(',', line_ending: :lf)
-  writer.write_row(["animal", "zone", "first", "last", "seconds", "fixes"])
+  var headings: List<Text> = ["animal", "zone", "first", "last", "seconds", "fixes"]
+  if has_estimate { headings.push("estimated_seconds") }
+  writer.write_row(headings)
   for row in report {
-    seconds = Seconds.units((row.last - row.first).micros()).text().without_trailing_zeros()
-    writer.write_row([row.animal, row.zone, utc(row.first), utc(row.last), seconds, "{row.fixes}"])
+    seconds = in_seconds(row.last - row.first)
+    var cells: List<Text> = [
+      row.animal,
+      row.zone,
+      utc(row.first),
+      utc(row.last),
+      seconds,
+      "{row.fixes}",
+    ]
+    if has_estimate { cells.push(in_seconds(row.estimate)) }
+    writer.write_row(cells)
   }
 
   writer.take_text()

@@ -26,7 +26,8 @@ pub proof fn row_is_true(script: Script, track: Track, zone: Size, row: Row) {
   claim row.fixes == track.fixes.count(fix => is_during(fix, row))
 
   visits = visits_to(script, zone, track)
-  if visits.first_where(each => row_for(track, script.zones[zone], each) == row) is some(visit) {
+  if visits.first_where(each => row_for(track, script.zones[zone], each, script.max_gap) == row)
+      is some(visit) {
     times_rise(track)
     prove every at, fix in track.fixes { is_during(fix, row) == (visit.first <= at <= visit.last) }
 
