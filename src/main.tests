@@ -107,6 +107,8 @@ test "the command prints what the model does" (survey: Survey) with scenarios {
     expect run_command("zones fixes") == CommandResult { stdout: survey.expected_table() }
     expect run_command("--csv zones -", input: survey.fixes(is_reversed: true))
       == CommandResult { stdout: survey.expected_csv() }
+    expect run_command("--estimate zones fixes")
+      == CommandResult { stdout: survey.expected_table(has_estimate: true) }
   })
 }
 
@@ -115,6 +117,11 @@ test "an export gives the model's report of its real fixes" (export: Export) wit
     write_file("zones", export.survey.script())
     expect run_command("--csv {export.options()} zones -", input: export.fixes())
       == CommandResult { stdout: export.survey.expected_csv(), stderr: export.expected_counts() }
+    expect run_command("--csv --estimate {export.options()} zones -", input: export.fixes())
+      == CommandResult {
+        stdout: export.survey.expected_csv(has_estimate: true),
+        stderr: export.expected_counts(),
+      }
   })
 }
 

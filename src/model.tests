@@ -299,8 +299,23 @@ fn stretches(area: Area, max_gap: Int, fixes: [(Int, Spot)]) -> List<(Int, Int)>
   good.filter(((first, last)) => good.count(((from, to)) => from <= first and last <= to) == 1)
 }
 
-fn Survey.cells(self, heading: Str, length: fn(Int) -> Text) -> List<List<Text>> {
-  var lines: List<List<Text>> = [["animal", "zone", "first", "last", heading, "fixes"]]
+// Looks through all of the fixes for the nearest on each side, short of an outage.
+fn estimate(from: Int, to: Int, max_gap: Int, fixes: [(Int, Spot)]) -> Int {
+  times = fixes.map(((time, _)) => time)
+  before = times.filter(time => from - max_gap <= time < from).max() else from
+  after = times.filter(time => to < time <= to + max_gap).min() else to
+  (2 * (to - from) + (from - before) + (after - to)) / 2
+}
+
+fn Survey.cells(
+  self,
+  headings: (Str, Str),
+  has_estimate: Bool,
+  length: fn(Int) -> Text,
+) -> List<List<Text>> {
+  var lines: List<List<Text>> = [
+    ["animal", "zone", "first", "last", headings.0, "fixes", headings.1],
+  ]
   for animal in Animal.all {
     var fixes = List<(Int, Spot)>()
     for tick in 0..=15 {
@@ -317,27 +332,34 @@ fn Survey.cells(self, heading: Str, length: fn(Int) -> Text) -> List<List<Text>>
           @start.timestamp(to),
           length(to - from),
           "{last - first + 1}",
+          length(estimate(from, to, @max_gap(), fixes)),
         ])
       }
     }
   }
 
+  if not has_estimate {
+    for edit line in lines { line.truncate(6) }
+  }
+
   lines
 }
 
-pub fn Survey.expected_csv(self) -> Text {
-  @cells("seconds", micros => in_units(micros, second)).map(line => line.join(",") + "\n").join("")
+pub fn Survey.expected_csv(self, has_estimate: Bool = false) -> Text {
+  @cells(("seconds", "estimated_seconds"), has_estimate, micros => in_units(micros, second))
+    .map(line => line.join(",") + "\n")
+    .join("")
 }
 
-pub fn Survey.expected_table(self) -> Text {
-  lines = @cells("duration", length_text)
+pub fn Survey.expected_table(self, has_estimate: Bool = false) -> Text {
+  lines = @cells(("duration", "estimate"), has_estimate, length_text)
   var text = ""
   for line in lines {
     for column, cell in line {
       width = lines.map(other => other[column].char_count()).max() else 0
       padding = " ".repeat(width - cell.char_count())
       text.add(if column < 4 { cell + padding } else { padding + cell })
-      text.add(if column < 5 { "  " } else { "\n" })
+      text.add(if column < line.size - 1 { "  " } else { "\n" })
     }
   }
 

@@ -8,8 +8,10 @@ test "a report matches the model, whatever the order of the rows" (survey: Surve
     var reader = fix_file.Reader()
     for line in survey.fixes(is_reversed).lines() { reader.add_line(line) }
     report = rows(zones, reader.finish())
-    expect as_csv(report) == survey.expected_csv()
-    expect as_table(report) == survey.expected_table()
+    for has_estimate in [false, true] {
+      expect as_csv(report, has_estimate) == survey.expected_csv(has_estimate)
+      expect as_table(report, has_estimate) == survey.expected_table(has_estimate)
+    }
   }
 }
 

@@ -39,8 +39,12 @@ cmp expected out
 sed 's/,seconds,/,duration,/; s/,29940,/,8h19m0s,/; s/,29880,/,8h18m0s,/' expected > expected_cells
 tr -s ' ' , < out | cmp expected_cells -
 
-# So does an export of those fixes, where the one at 08:20 is outside by only its twentieth place.
-# Each fix is followed by a failed one and a blank row.
+# Each visit's estimate gains half of the minute next to 08:20, and nothing at its other end.
+"$PROGRAM" --csv --estimate zones fixes > out
+sed 's/,fixes$/&,estimated_seconds/; s/,500$/&,29970/; s/,499$/&,29910/' expected | cmp - out
+
+# An export of those fixes has the same visits, though the one at 08:20 is outside by only its
+# twentieth place. Each fix is followed by a failed one and a blank row.
 awk -F, 'NR == 1 { print "tag,taken,east,north"; next } {
   taken = substr($2, 1, 10) " " substr($2, 12, 5)
   printf "%s,%s,%s,%s\n", $1, taken, $3 == "0.2" ? $3 : "0.20000000000000000001", $4
