@@ -5,7 +5,7 @@ import unicode
 import ./regions { is_in_region }
 import ./script { Script, Zone }
 import ./tracks { Fix, Sighting, Track, are_tracks_of, has_conflict, is_fix_of, times_rise }
-import ./visits { Visit, presence, visits_among, visits_by_zone, visits_to }
+import ./visits { Visit, micros_to, presence, visits_among, visits_by_zone, visits_to }
 
 part report_proofs, order_proofs
 
@@ -121,24 +121,24 @@ spec fn shows_row(
 
 spec fn microseconds(row: Row) -> Int { row.last.micros() - row.first.micros() }
 
+spec fn is_table_line(cells: [Text], row: Row, has_estimate: Bool) -> Bool {
+  duration = time.duration_text(1000 * microseconds(row))
+  shows_row(cells, row, duration, time.duration_text(1000 * row.estimate.micros()), has_estimate)
+}
+
 pub fn as_table(report: [Row], has_estimate: Bool = false) -> Text {
   // Below the heading, there's a line for each row.
   claim last unicode.format_table(lines, _) returned text
     and result == text
     and lines.size == report.size + 1
-    and every i, row in report {
-      shows_row(
-        lines[i + 1],
-        row,
-        time.duration_text(1000 * microseconds(row)),
-        time.duration_text(1000 * row.estimate.micros()),
-        has_estimate,
-      )
-    }
+    and every i, row in report { is_table_line(lines[i + 1], row, has_estimate) }
 
   var lines: List<List<Text>> = [["animal", "zone", "first", "last", "duration", "fixes"]]
   if has_estimate { lines[0].push("estimate") }
-  for row in report {
+  for done, row in report {
+    invariant lines.size == done + 1
+    invariant every i in 0..done { is_table_line(lines[i + 1], report[i], has_estimate) }
+
     duration = time.format_duration(row.last - row.first)
     var cells: List<Text> = [
       row.animal,

@@ -52,3 +52,62 @@ pub proof fn fix_inside_is_in_one_row(script: Script, track: Track, zone: Size, 
   times_rise(track)
   prove presence(script, zone, track)[at]
 }
+
+// The stretch of time that a visit's estimate counts. A crossing can fall between two microseconds,
+// so this is in half microseconds.
+spec data Stretch { from: Int, to: Int }
+
+spec fn halves(moment: Moment) -> Int { 2 * moment.micros() }
+
+spec fn stretch_of(track: Track, max_gap: Duration, visit: Visit) -> Stretch {
+  require visit.first <= visit.last < track.fixes.size
+
+  Stretch {
+    from: halves(track.fixes[visit.first].time)
+      - micros_to(track.fixes, max_gap, visit.first, visit.first - 1),
+    to: halves(track.fixes[visit.last].time)
+      + micros_to(track.fixes, max_gap, visit.last, visit.last + 1),
+  }
+}
+
+pub proof fn estimate_is_true(script: Script, track: Track, zone: Size, index: Size) {
+  require zone < script.zones.size, index < rows_for_zone(script, track, zone).size
+
+  spec row = rows_for_zone(script, track, zone)[index]
+  spec stretch = stretch_of(track, script.max_gap, visits_to(script, zone, track)[index])
+  claim row.estimate >= row.last - row.first
+
+  // The estimate is the length of a stretch that holds the whole visit.
+  claim row.estimate.micros() == (stretch.to - stretch.from) / 2
+  claim stretch.from <= halves(row.first) and halves(row.last) <= stretch.to
+
+  // In that stretch, the animal is never seen outside the zone, and no part of it is in an outage.
+  claim every fix in track.fixes {
+    if stretch.from <= halves(fix.time) <= stretch.to {
+      is_in_zone(fix, script, script.zones[zone])
+    }
+  }
+
+  claim every at in 1..track.fixes.size {
+    (fix, next) = (track.fixes[at - 1], track.fixes[at])
+    if next.time - fix.time > script.max_gap {
+      stretch.to <= halves(fix.time) or halves(next.time) <= stretch.from
+    }
+  }
+
+  times_rise(track)
+}
+
+pub proof fn no_time_is_estimated_twice(script: Script, track: Track, zone: Size) {
+  require zone < script.zones.size
+
+  spec visits = visits_to(script, zone, track)
+  claim every later in 0..visits.size {
+    every earlier in 0..later {
+      stretch_of(track, script.max_gap, visits[earlier]).to
+        < stretch_of(track, script.max_gap, visits[later]).from
+    }
+  }
+
+  times_rise(track)
+}

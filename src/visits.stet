@@ -136,9 +136,25 @@ fn crossing_window(fixes: [Fix], max_gap: Duration, at: Int) -> Duration {
   if silence <= max_gap { silence } else { 0s }
 }
 
+// The microseconds between the fix at `at` and a neighbor, if it has one within `max_gap`.
+pub spec fn micros_to(fixes: [Fix], max_gap: Duration, at: Size, neighbor: Int) -> Int {
+  require at < fixes.size
+
+  other = fixes.get(neighbor) else return 0
+  apart = (other.time.micros() - fixes[at].time.micros()).abs()
+  if apart > max_gap.micros() { 0 } else { apart }
+}
+
 // How long a visit lasted, if the animal came and went halfway between two fixes.
 pub fn Visit.estimate(self, track: Track, max_gap: Duration) -> Duration {
   require @first <= @last < track.fixes.size
+  claim result.micros()
+    == track.fixes[@last].time.micros()
+      - track.fixes[@first].time.micros()
+      + (
+        micros_to(track.fixes, max_gap, @first, @first - 1)
+          + micros_to(track.fixes, max_gap, @last, @last + 1)
+      ) / 2
 
   arriving = crossing_window(track.fixes, max_gap, @first)
   leaving = crossing_window(track.fixes, max_gap, @last + 1)
