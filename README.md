@@ -20,6 +20,33 @@ prints CSV, with durations in seconds. Give `-` for the fixes to read them from 
 It exits with 1 for a mistake in the script or the fixes, which it names by line, with 2 for a wrong
 argument or a file that can't be read, and with 3 if the report couldn't be written.
 
+## Estimating how long a visit lasted
+
+A duration runs from a visit's first fix to its last, so it falls short. `--estimate` adds a column
+that puts each crossing halfway between the fix outside the zone and the fix inside. It holds the
+duration, plus half the time since the animal's fix just before the visit, plus half the time until
+its fix just after. So an animal that's outside at 05:00, inside at 06:00 and 07:00, and outside at
+07:30 gets 1h + 30m + 15m, or `1h45m0s`.
+
+Nothing is added on a side where there's nothing to go by:
+- before an animal's first fix, or after its last
+- across a silence that's longer than `max_gap`, since an outage never counts as time in a zone
+
+Only the animal's own real fixes count, and each zone is worked out by itself. The total is rounded
+down to the microsecond, once. With `--csv`, the column is `estimated_seconds`.
+
+    $ tmp/main --estimate examples/meadow.zones examples/fixes.csv
+    animal  zone      first                 last                  duration  fixes  estimate
+    elk-7   grazing   2026-05-01T06:00:00Z  2026-05-01T07:00:00Z    1h0m0s      2   1h30m0s
+    elk-7   grazing   2026-05-01T09:00:00Z  2026-05-01T11:00:00Z    2h0m0s      2   2h30m0s
+    elk-7   grazing   2026-05-01T17:00:00Z  2026-05-01T17:30:00Z     30m0s      2     30m0s
+    elk-7   watering  2026-05-01T11:00:00Z  2026-05-01T11:00:00Z        0s      1    1h0m0s
+    elk-7   watering  2026-05-01T17:00:00Z  2026-05-01T17:00:00Z        0s      1     15m0s
+    wolf-2  watering  2026-05-01T06:15:00Z  2026-05-01T06:45:00Z     30m0s      2     45m0s
+
+Here `max_gap` is 2h, and the elk's collar is silent from 11:00 to 17:00. So its watering visit at
+11:00 gets half of the two hours since 09:00, and none of the six that follow.
+
 ## The script
 
     # A collar that's silent for longer than this ends the visit.
@@ -184,16 +211,21 @@ runs that finish: that the program doesn't crash on damaged input is only tested
 - There's one row for each visit, in the order given above, with its animal, its zone, its first and
   last times and its count. Between those times, the animal is never seen outside the zone, and is
   never silent for longer than `max_gap`, with times taken to the microsecond.
-- The table and the CSV are each given those values, and the exact duration, as the row's cells. The
-  headings, padding, quoting and dropping of zeros from the CSV's seconds are only tested.
+- A row's estimate is exactly what's described above, and is never less than its duration. It's the
+  length, rounded down, of a stretch of time that holds the visit, has no fix outside the zone, and
+  takes in no part of a silence longer than `max_gap`. The stretches of an animal's visits to one zone
+  never overlap.
+- The table and the CSV are each given those values, and the exact duration, as the row's cells.
+  `--estimate` adds the estimate as a last cell, and changes no row or other cell. The headings,
+  padding, quoting and dropping of zeros from the CSV's seconds are only tested.
 - Once the arguments are accepted, exit code 0 means that standard output is that report and nothing
   else, in the layout that was asked for. If the script or the fixes are refused, no report is printed
   and the code isn't 0. Which code it is, and the messages with their lines and columns, are only
   tested.
 
 The main test compares the table and the CSV with a slow model, `src/model.tests`, both directly and
-through the command. It generates convex and concave shapes, anywhere on the map, and unsorted fixes
-from a microsecond to months apart, in several offsets from UTC. The model also writes its fixes as an
-export, with other headings, shortened times, failed fixes and blank rows, which has to give the same
-report. Another test checks the even-odd rule against the angle that an outline turns through, and
-`test/large.sh` runs a million fixes, both plain and as an export.
+through the command, with estimates and without. It generates convex and concave shapes, anywhere on
+the map, and unsorted fixes from a microsecond to months apart, in several offsets from UTC. The model
+also writes its fixes as an export, with other headings, shortened times, failed fixes and blank rows,
+which has to give the same report. Another test checks the even-odd rule against the angle that an
+outline turns through, and `test/large.sh` runs a million fixes, both plain and as an export.

@@ -559,3 +559,19 @@ test "an outage adds nothing to an estimate, even if it's full of failed fixes" 
       == CommandResult { stdout, stderr }
   })
 }
+
+test "the example's estimates are as README.md shows them" with scenarios {
+  stdout = """
+    animal  zone      first                 last                  duration  fixes  estimate
+    elk-7   grazing   2026-05-01T06:00:00Z  2026-05-01T07:00:00Z    1h0m0s      2   1h30m0s
+    elk-7   grazing   2026-05-01T09:00:00Z  2026-05-01T11:00:00Z    2h0m0s      2   2h30m0s
+    elk-7   grazing   2026-05-01T17:00:00Z  2026-05-01T17:30:00Z     30m0s      2     30m0s
+    elk-7   watering  2026-05-01T11:00:00Z  2026-05-01T11:00:00Z        0s      1    1h0m0s
+    elk-7   watering  2026-05-01T17:00:00Z  2026-05-01T17:00:00Z        0s      1     15m0s
+    wolf-2  watering  2026-05-01T06:15:00Z  2026-05-01T06:45:00Z     30m0s      2     45m0s
+
+    """
+  with_tool(() => {
+    expect run_command("--estimate zones fixes") == CommandResult { stdout }
+  })
+}
