@@ -155,55 +155,58 @@ outline takes a second for 200,000 corners, and 25 for a million.
 
 ## What's proved, and what's tested
 
-Each point below is proved for all inputs, and then says where its proof stops. The proofs are about
-runs that finish: that the program doesn't crash on damaged input is only tested.
+Each point below is proved for all inputs, and then says where its proof stops. Three things are only
+tested throughout:
+- that a sound script and sound fixes always get a report, and aren't refused
+- that damaged input doesn't crash the program
+- that each option sets what it says, and that messages have the right words, numbers and lines
 
 **The script**
 - A coordinate or a radius has exactly the value that Stet's decimal reader gives its text, or is
-  refused. It's refused only if it's out of range or that reader refuses it, as it does any number
-  that it would have to round. What it makes of each spelling, such as `5e+05`, is only tested here.
+  refused. It's never rounded. What that reader makes of each spelling, such as `5e+05`, is only
+  tested here.
 - A point has its written `x` and `y`, and a circle its written center and radius.
 - The outline that's checked and used is the one through the corners that were read, in their order,
   less only the edges of no length. Stepping over the commas between corners is only tested.
 - That outline makes a polygon just when it has three or more edges and no two meet, apart from
   neighbors at their shared corner. Otherwise the two edges that are picked out really do meet.
-  Naming them in the message is only tested.
 - A rejected polygon stops the script, and the fixes aren't read until the script has been accepted.
 - `max_gap` is the length that's written, rounded down to the microsecond. Which spellings of it are
   accepted is only tested.
-- Telling statements apart, looking up names, and grouping operators and parentheses are only tested.
 
 **The zones**
 - Whether a point of up to 20 decimal places is in a circle or a polygon is worked out with no
   rounding or overflow, and a point on the boundary is inside. Off the boundary, a polygon follows
   the even-odd rule.
 - Union, intersection and subtraction have their exact meaning at any depth. A point on the edge of a
-  subtracted shape is outside the result.
+  subtracted shape is outside the result. That each zone is put together as your script says, from
+  the right shapes and operators in the right order, is only tested.
 
 **The fixes**
+
+These start from the rows of cells that Stet's CSV reader gives. That every line of the file gets to
+it, that it splits them rightly, and that the spaces around a cell are dropped are only tested.
 - A row's animal, time and position come from the columns that have the names asked for, each of which
-  is in the header just once. That each option sets what it says, and how names match, are only tested.
-- Every row after the header that isn't blank is used, is counted as failed, or stops the run. It's
-  accepted just when it has as many cells as the header, no quoted cell of several lines seems to hide
-  another fix, its animal and time can be read, and either both coordinates can be read or failed
-  fixes are being skipped and it's one. Telling that a row is blank, spotting a hidden fix, dropping
-  the spaces around a cell, and which names are allowed are only tested.
-- A coordinate has exactly the value of the digits that Stet's decimal reader finds in its text, or is
-  refused. One that's in range, with up to 20 decimal places, is never refused. Which spellings are
-  numbers, and printing a position in a message, are only tested.
+  is in the header just once. How names match is only tested.
+- Every row after the header that isn't blank is used, is counted as failed, or stops the run. Telling
+  that a row is blank is only tested.
+- A row is accepted just when all of these hold:
+  - It has as many cells as the header.
+  - No quoted cell seems to hide another fix. Spotting one is only tested.
+  - Its animal and time can be read. Which names are allowed is only tested.
+  - Both coordinates can be read, or it's a failed fix and those are being skipped.
+- A coordinate is used exactly as it's written, or is refused. That's proved for up to 9 decimal
+  places, where it's read just as a script's is. For 10 to 20 places, that it's accepted and gets its
+  exact value is only tested.
 - A time that's written in full means what it says, whatever `--offset` is. Nothing is ever added to a
   time but zero seconds and that offset. That the shortened forms are accepted is only tested.
 - Each real fix reaches its own animal's track, in order of time. None is lost, apart from exact
-  repeats, and none is made up, so a failed fix is in no track. Rows that can all be read are refused
-  just when an animal is in two places at once.
-- Only the real fixes' animals, times and positions decide the report's rows, and whether there's a
-  conflict. So putting the rows in another order, repeating one, or deleting the failed ones changes
-  neither. Which mistake is named may change.
+  repeats, and none is made up, so a failed fix is in no track. An animal that's in two places at
+  once stops the run.
+- Putting the rows in another order, repeating one, or deleting the failed ones changes neither the
+  report's rows nor whether an animal is found in two places at once. Which mistake is named may change.
 - Each animal that has failed fixes gets one count, in order of their names, with the right two
-  numbers. The counts are handed on for printing after the report, just when the exit code is 0. The
-  wording of their lines is only tested.
-- These start from the rows of cells that Stet's CSV reader gives. That every line of the file gets
-  to it, that it splits them rightly and that a good header is accepted are only tested.
+  numbers. Printing the counts is only tested.
 
 **The report**
 - An animal's visits to a zone are its unbroken runs of fixes inside it, cut just where a silence is
@@ -211,17 +214,15 @@ runs that finish: that the program doesn't crash on damaged input is only tested
 - There's one row for each visit, in the order given above, with its animal, its zone, its first and
   last times and its count. Between those times, the animal is never seen outside the zone, and is
   never silent for longer than `max_gap`, with times taken to the microsecond.
-- A row's estimate is exactly what's described above, and is never less than its duration. It's the
-  length, rounded down, of a stretch of time that holds the visit, has no fix outside the zone, and
-  takes in no part of a silence longer than `max_gap`. The stretches of an animal's visits to one zone
-  never overlap.
+- A row's estimate is exactly what's described above, and is never less than its duration. The time
+  that it counts includes no fix outside the zone, and no part of a silence longer than `max_gap`. No
+  time is counted in two of an animal's visits to one zone.
 - The table and the CSV are each given those values, and the exact duration, as the row's cells.
   `--estimate` adds the estimate as a last cell, and changes no row or other cell. The headings,
-  padding, quoting and dropping of zeros from the CSV's seconds are only tested.
+  padding and quoting, showing times in UTC, and dropping zeros from the CSV's seconds are only tested.
 - Once the arguments are accepted, exit code 0 means that standard output is that report and nothing
   else, in the layout that was asked for. If the script or the fixes are refused, no report is printed
-  and the code isn't 0. Which code it is, and the messages with their lines and columns, are only
-  tested.
+  and the code isn't 0. The choice of 1, 2 or 3 is only tested.
 
 The main test compares the table and the CSV with a slow model, `src/model.tests`, both directly and
 through the command, with estimates and without. It generates convex and concave shapes, anywhere on
