@@ -46,3 +46,64 @@ them as bugs. All but the last two exit with 0 and no message.
   read a coordinate of over 9 places as a tenth of its value, refused one with an exponent, swapped
   the sides of `minus`, swapped the two counts of failed fixes, and refused a sound circle and a sound
   file. I didn't run the tests on them.
+
+## 2027-01-06, at 3d87e67
+
+I looked where the review above didn't, and found two bugs: a wrong answer, and a slow case.
+
+### Bug: ditto marks in three columns lose a fix, or give its position to another animal
+- **Input:** `max_gap = 2h` and `zone den = circle((0, 0), 50)`, with these fixes:
+
+      animal,time,x,y,habitat,weather,observer
+      elk,2026-05-01T06:00:00Z,0,0,forest,snow,Ann
+      elk,2026-05-01T07:00:00Z,0,0,",","
+      elk,2026-05-01T08:00:00Z,900,0,",","
+      elk,2026-05-01T09:00:00Z,0,0,forest,rain,Ann
+
+- **Right answer:** a refusal, as the same file gets with one or two of those columns. Or else two
+  visits, from 06:00 to 07:00 and at 09:00, since the elk is outside at 08:00. See rules 5 and 9 in
+  NOTES.md.
+- **What it did:** it lost the fix at 08:00, and printed one visit of `3h0m0s`, with no message and
+  exit code 0.
+- **With those columns before `x` and `y`,** it makes up a fix. Here it reports the elk in the den at
+  07:00, though the elk was never there, and leaves out the wolf's visit:
+
+      animal,time,habitat,weather,observer,x,y
+      elk,2026-05-01T06:00:00Z,forest,snow,Ann,900,0
+      elk,2026-05-01T07:00:00Z,",",",900,0
+      wolf,2026-05-01T08:00:00Z,",",",0,0
+
+Both files are valid CSV, and pass the narrower test for a hidden fix that NOTES.md describes. I count
+this as a bug because the same loss in one column was one (3d2a54b). It takes marks that aren't
+escaped, as in a file that's typed by hand. Written as `""""`, they're read rightly.
+
+### Bug: a long zone takes minutes if it runs from east to west
+- **Input:** one polygon of 20,000 corners, for a river corridor 50 km long. Its banks are
+  `y = 80 sin(x / 100)` and 200 m north of that, with a corner every 5 m. There are five million fixes
+  of 50 animals, spread evenly along it, with `y` from -100 to 300.
+- **Right answer:** the same report, in seconds. With x and y swapped in both the zone and the fixes,
+  the program prints the same bytes in 7 seconds.
+- **What it did:** it took 135 seconds. README.md warns of many polygons or a very jagged one, but this
+  is a single smooth one.
+
+### For the owner to decide
+I saw each of these, and don't count them as bugs.
+1. **Ditto marks in one column still hide a row whose time is mistyped,** as in `2026-05-01 6:30`. That
+   row would have stopped the run. Instead the visit runs through it, with no message.
+2. **Fixes in degrees, against zones in meters, give an empty report** and no message, just as if no
+   animal had visited.
+3. **A computed coordinate near zero can stop the run,** since `1.2345678901234567e-05` has 21 places.
+4. **One byte that isn't UTF-8 stops the run, even in an ignored column,** such as the `°` of a note
+   that was saved in Windows-1252.
+5. **`--csv` can put a `'` inside a name,** and not only in front, as NOTES.md has it. `a;-b` becomes
+   `a;'-b`, which no longer matches the name in the fixes.
+
+### What I tried
+- Every mix of ditto marks in several small grids of notes, of up to four columns, placed before, among
+  and after the usual columns. Of 3,312 files, 75 lost a fix, all with three or four columns of notes.
+- The places that messages name: 2,534 crossed edges, among comments, wide characters, repeated corners
+  and mixed line endings, and 1,000 bad rows, after blank rows and notes of several lines. All were right.
+- A file replaced or emptied while it's read, links, odd file names, closed streams, input that comes
+  a few bytes at a time, the report piped back in, odd options, and odd names in both layouts.
+- A million visits, animals, or rows that are reversed or repeated; a quote left open for a million
+  lines; 20,000 columns; and 200,000 zones against two fixes. Each took about a second, or less.
