@@ -575,3 +575,53 @@ test "the example's estimates are as README.md shows them" with scenarios {
     expect run_command("--estimate zones fixes") == CommandResult { stdout }
   })
 }
+
+const two_hour_den = "max_gap = 2h\nzone den = circle((0, 0), 50)\n"
+
+fn run_on_den(fixes: [u8], options: Str = "") -> CommandResult {
+  write_file("zones", two_hour_den)
+  write_file("fixes", fixes)
+  run_command("--csv {options} zones fixes")
+}
+
+test "ditto marks don't lose a fix, give one away or hide a mistyped time" with scenarios {
+  lost = """
+    animal,time,x,y,habitat,weather,observer
+    elk,2026-05-01T06:00:00Z,0,0,forest,snow,Ann
+    elk,2026-05-01T07:00:00Z,0,0,",","
+    elk,2026-05-01T08:00:00Z,900,0,",","
+    elk,2026-05-01T09:00:00Z,0,0,forest,rain,Ann
+    """
+  given_away = """
+    animal,time,habitat,weather,observer,x,y
+    elk,2026-05-01T06:00:00Z,forest,snow,Ann,900,0
+    elk,2026-05-01T07:00:00Z,",",",900,0
+    wolf,2026-05-01T08:00:00Z,",",",0,0
+    """
+  mistyped = """
+    animal,time,x,y,note
+    elk,2026-05-01T06:00:00Z,0,0,"
+    elk,2026-05-01 6:30,900,0,"
+    elk,2026-05-01T07:00:00Z,0,0,
+    """
+  with_tool(() => {
+    expect is_refused(run_on_den(lost), 1, "fixes:3: a quoted cell")
+    expect is_refused(run_on_den(given_away), 1, "fixes:3: a quoted cell")
+    expect is_refused(run_on_den(mistyped), 1, "fixes:2: a quoted cell")
+  })
+}
+
+test "a real note of several lines can have commas and a time" with scenarios {
+  fixes = """
+    animal,time,x,y,note
+    elk,2026-05-01T06:00:00Z,0,0,"seen with calf, cow, bull,
+    2026-05-01 06:10, then left, north, fast"
+    elk,2026-05-01T07:00:00Z,0,0,
+    """
+  stdout = """
+    animal,zone,first,last,seconds,fixes
+    elk,den,2026-05-01T06:00:00Z,2026-05-01T07:00:00Z,3600,2
+
+    """
+  with_tool(() => { expect run_on_den(fixes) == CommandResult { stdout } })
+}
