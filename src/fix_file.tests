@@ -303,3 +303,76 @@ test "stray quotes are refused in and around failed fixes" {
   file = "animal,time,x,y,note\nelk,2026-05-01T06:00Z,{first},\"\nelk,2026-05-01T07:00Z,{second},\""
   expect mistake(file, skipping).ends_with("look for a stray quote")
 }
+
+test "if each line is a whole row, ditto marks change nothing or the file is refused" (seed: u64) {
+  var rng = random.new(seed)
+  var order: List<Size> = [0, 1, 2, 3, 4, 5, 6]
+  if each(false, true) { rng.shuffle(edit order) }
+  taken = ["2026-05-01T06:30:00Z", "2026-05-01 06:30", "2026-05-01 6:30"][rng.below(3)]
+  (x, y) = [("900", "0"), ("900", "0"), ("NA", "")][rng.below(3)]
+  lines: List<List<Text>> = [
+    ["animal", "time", "x", "y", "habitat", "weather", "observer"],
+    ["elk", taken, x, y, "forest", "snow", "Ann"],
+    ["wolf", "2026-05-01 07:00", "1", "2", "marsh", "rain", "Bo"],
+  ]
+
+  // Each bit of `marks` puts a ditto mark in one of the nine notes, or in their headings.
+  outcomes = List.filled_by(1 << 9, marks => {
+    var file = ""
+    for at, line in lines {
+      cells = order.map(column => {
+        is_marked = column >= 4 and (marks >> (3 * at + column - 4)) % 2 == 1
+        if is_marked { `"` } else { line[column][..] }
+      })
+
+      file.add(cells.join(",") + "\n")
+    }
+
+    all_that_is_read(file, Format { offset: "Z", skips_failed: true })
+  })
+
+  for marks, outcome in outcomes {
+    if outcome is not none { expect (marks, outcome) == (marks, outcomes[0]) }
+  }
+}
+
+// The fixes and the counts of failed ones, or none if the file is refused.
+fn all_that_is_read(file: [u8], format: Format) -> (List<(Text, List<Fix>)>, List<Tally>)? {
+  var reader = Reader(format)
+  for line in file.split('\n') {
+    reader.add_line(line) catch BadLine(_) { return none }
+  }
+
+  tallies = reader.tallies()
+  tracks = reader.finish() catch BadLine(_) { return none }
+  (tracks.map(track => (track.animal, track.fixes)), tallies)
+}
+
+test "a real note is refused just if two of its row's lines have a whole row's commas" {
+  commas = [each(0..=4), each(0, 3, 4), each(0..=4)]
+  note = `"` + commas.map(count => "a" + ",".repeat(count)).join("\n") + `"`
+  for column in 0..=4 {
+    // The commas between the cells count too.
+    on_each_line = [column + commas[0], commas[1], commas[2] + 4 - column]
+    var names: List<Text> = ["animal", "time", "x", "y"]
+    var cells: List<Text> = ["elk", "2026-05-01T06:00:00Z", "1", "2"]
+    names.insert(column, note)
+    cells.insert(column, note)
+    in_header = mistake(names.join(","))
+    names[column] = "note"
+    in_row = mistake(names.join(",") + "\n" + cells.join(","))
+    if on_each_line.count(count => count >= 4) >= 2 {
+      expect in_header.starts_with("1: the header runs on")
+      expect in_row.starts_with("2: a quoted cell runs on")
+    } else {
+      expect in_header == "no mistake" and in_row == "no mistake"
+    }
+  }
+}
+
+test "a header can't swallow a fix by gaining cells from it" {
+  // This header has seven cells, and neither of its lines has six commas.
+  row = each("elk,2026-05-01T06:00:00Z,0,0", "elk,2026-05-01 6:30,0,0", "elk,2026-05-01 06:00,,")
+  expect mistake("animal,time,x,y,habitat,\"\n{row},\",snow").starts_with("1: the header runs on")
+  expect mistake("animal,time,x,y,\"Temp\n(C)\",a,b,c,d") == "no mistake"
+}
