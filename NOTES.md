@@ -7,6 +7,10 @@
   that died for a month would add two weeks to a visit. So we keep rule 6, and add nothing on that
   side, as where there's no fix at all. That holds whether the fix beyond the silence is inside the
   zone or outside it.
+- **May a header of several lines have one more check than the count of commas?** A header that
+  swallows a row can gain cells from it, so that neither line has enough commas, as with
+  `animal,time,x,y,habitat,"` above `elk,2026-05-01T06:00:00Z,0,0,",snow`. Rule 13 forbids losing that
+  fix, so we refuse such a header too. README.md has the check.
 
 ## Rules that must always hold
 1. A fix exactly on the edge of a circle or a polygon is inside that shape.
@@ -27,6 +31,7 @@
     it and without it.
 11. An estimate is never less than its visit's duration.
 12. No stretch of time is counted in two of an animal's visits to one zone.
+13. If each line of my file is a whole row, stray quotes never lose a fix or make one up.
 
 ## Other rules that a user would notice
 - A silence of exactly `max_gap` doesn't end a visit, and half of it counts in an estimate. `max_gap`
@@ -51,13 +56,10 @@
 - A column that's named by a full time is refused, as a header that ran on into a fix. A name such as
   `2026-05-01 06:00`, with no seconds or no offset, is refused only after a line ending inside the
   header, such as U+2028. So is a name that ends in any line ending but LF and then a time.
-- A row whose cells are all empty or only spaces is ignored, even before the header. Every other row
-  has as many cells as the header.
+- A row whose cells are all empty or only spaces is ignored, even before the header or over several
+  lines. Every other row has as many cells as the header.
 - A row that can't be read stops the run, as do spaces outside a cell's quotes and lines of fixes that
   end in a lone CR.
-- A quoted cell seems to hide other fixes, and is refused, if it has a line break, and its commas and
-  line breaks cut it into more pieces than the row has cells, one of them a time. That time needn't
-  have seconds or an offset, whatever the options are. So a real note like that is refused too.
 - Spaces around a cell's text are ignored, even no-break and zero-width ones and byte-order marks.
 - Animals' names are compared and sorted byte by byte, so `Elk` and `elk` are two animals. A name
   can't be empty or hold control characters.

@@ -119,6 +119,24 @@ is refused, and never rounded.
   as one character and as two. Each gets only its own fixes, so a visit can be split, or can miss a
   fix outside the zone.
 
+### Stray quotes
+
+A quoted cell may have line breaks. But two stray quotes, such as ditto marks, look just like one, and
+would make one row of several. So a row or header that runs over several lines is refused, at its
+first line, if two or more of them each have enough commas for a whole row: at least the header's
+number of cells, less one. Every comma counts, quoted or not. Write a ditto mark as `""""`.
+
+The rule has these limits:
+- A real note is refused too, if it leaves that many commas on two lines. Put it on one line.
+- It only protects whole rows. A line that's short of cells can still be swallowed with no message,
+  and so can a fix that's joined only to such lines, as where a stray quote meets a real note of
+  several lines.
+- A line ends at LF or CR LF, and nothing else.
+- A header can gain cells from a row that it swallows, and so pass. Therefore a header whose first
+  line names all four columns is also refused if a later line has enough commas for the first line's
+  cells, and a date such as `2026-05-01` at its start or after a comma. If that date is mistyped, the
+  row can still be hidden.
+
 ### Reading an export
 
 `examples/export.csv` is a download as it came, which begins:
@@ -192,7 +210,8 @@ it, that it splits them rightly, and that the spaces around a cell are dropped a
   that a row is blank is only tested.
 - A row is accepted just when all of these hold:
   - It has as many cells as the header.
-  - No quoted cell seems to hide another fix. Spotting one is only tested.
+  - It isn't refused for stray quotes, which a row of one line never is. Counting the commas on each
+    line, and that this stops a fix from being lost, are only tested.
   - Its animal and time can be read. Which names are allowed is only tested.
   - Both coordinates can be read, or it's a failed fix and those are being skipped.
 - A coordinate is used exactly as it's written, or is refused. That's proved for up to 9 decimal

@@ -276,30 +276,41 @@ fn is_blank(cells: [Text]) -> Bool { cells.all(cell => unpadded(cell).is_empty()
 
 fn is_time(cell: Str) -> Bool { times.is_time(unpadded(cell)) }
 
-const cell_ends = ascii_set(",\n")
-
-// Two stray quotes, such as ditto marks, make one cell of all that's between them. That's valid
-// CSV, but unlike a note of several lines, such a cell holds a whole row's commas, and a time.
-fn hides_a_fix(cells: [Text]) -> Bool {
+// Two stray quotes, such as ditto marks, make one row of all the lines from one to the other.
+// That's valid CSV, but unlike most notes of several lines, it has a whole row's commas on more
+// than one.
+fn joins_whole_rows(cells: [Text], cells_per_row: Size) -> Bool {
   claim if result {
     any cell in cells { cell.has('\n') }
   }
 
-  for cell in cells {
-    if not cell.has('\n') { continue }
-    pieces = cell.split_in(cell_ends)
-    if pieces.size > cells.size and pieces.any(is_time) { return true }
-  }
+  if not cells.any(cell => cell.has('\n')) { return false }
+  row = cells.join(",")
+  row.split('\n').filter(line => line.count(",") >= cells_per_row - 1).size >= 2
+}
 
-  false
+// A header can gain cells from a row that it swallows, and then neither line has enough commas for
+// `joins_whole_rows`. So if its first line could be the whole header, this measures by that line.
+fn swallows_a_dated_row(header: [Text], columns: Columns) -> Bool {
+  open = header.find_where(cell => cell.has('\n')) else return false
+  if [columns.animal, columns.time, columns.x, columns.y].any(at => at > open) { return false }
+  text = header.join(",")
+  text.split('\n').list()[1..].any(line => {
+    line.count(",") >= open and line.split(',').any(starts_with_a_date)
+  })
+}
+
+fn starts_with_a_date(cell: Str) -> Bool {
+  time.Date.parse(unpadded(cell).first_bytes("2026-05-01".size)) is not none
 }
 
 // A column may be named by a shortened time, but after a line ending, such a time is a fix's.
-fn runs_into_a_fix(header: [Text]) -> Bool {
-  if header.any(cell => time.parse(unpadded(cell)) is not none) or hides_a_fix(header) {
+fn runs_into_a_fix(header: [Text], columns: Columns) -> Bool {
+  if joins_whole_rows(header, columns.count) or swallows_a_dated_row(header, columns) {
     return true
   }
 
+  if header.any(cell => time.parse(unpadded(cell)) is not none) { return true }
   first = header.find_where(cell => cell.chars.any(is_line_end)) else return false
   header[first..].any(cell => is_time(last_row_in(unpadded(cell))))
 }
@@ -340,7 +351,7 @@ fn read_header(cells: [Text], headings: Headings, line: Int) -> Columns {
     count: keys.size,
   }
 
-  if runs_into_a_fix(cells) {
+  if runs_into_a_fix(cells, columns) {
     message = "the header runs on into a fix, so check its quotes and its line ending"
     fail BadLine { line, message }
   }
@@ -372,7 +383,7 @@ spec fn says(cells: [Text], columns: Columns, format: Format, sighting: Sighting
 
 spec fn is_readable(cells: [Text], columns: Columns, format: Format) -> Bool {
   cells.size == columns.count
-    and not hides_a_fix(cells)
+    and not joins_whole_rows(cells, columns.count)
     and is_name(unpadded(cells[columns.animal]))
     and times.parse(unpadded(cells[columns.time]), format.offset) is not none
     and if has_no_position(cells, columns) {
@@ -408,7 +419,7 @@ fn read_row(cells: [Text], columns: Columns, format: Format, line: Int) -> (Str,
       }
   }
 
-  if hides_a_fix(cells) {
+  if joins_whole_rows(cells, columns.count) {
     message = "a quoted cell runs on into another fix, so look for a stray quote"
     fail BadLine { line, message }
   }

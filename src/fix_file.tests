@@ -183,12 +183,14 @@ test "whatever is in the notes, every fix is read or the file is refused" {
     file.add(cells.join(",") + "\n")
   }
 
+  // In the last column, that list leaves a whole row's commas on both of its lines.
+  has_two_full_lines = column == 4 and notes.has(:with_a_list)
   fixes = summary(file, Format { offset: offset.map(text => Offset(text)) }) catch BadLine(_) {
-    expect notes.any(note => not note.is_sound)
+    expect has_two_full_lines or notes.any(note => not note.is_sound)
     return
   }
 
-  expect fixes.size == 2
+  expect fixes.size == 2 and not has_two_full_lines
 }
 
 test "a blank row is ignored like an empty line, wherever it is and however many cells it has" (
