@@ -625,3 +625,20 @@ test "a real note of several lines can have commas and a time" with scenarios {
     """
   with_tool(() => { expect run_on_den(fixes) == CommandResult { stdout } })
 }
+
+// Windows-1252 writes each of the characters that these tests use as one byte.
+fn in_windows_1252(text: Str) -> List<u8> { text.char_list().map(c => u8(Int(c))) }
+
+test "Windows-1252 stops the run only in a column that's used" with scenarios {
+  fixes = "animal,time,x,y,Temp [°C]\nelk,2026-05-01T06:00:00Z,0,0,5°\n"
+  stdout = """
+    animal,zone,first,last,seconds,fixes
+    elk,den,2026-05-01T06:00:00Z,2026-05-01T06:00:00Z,0,1
+
+    """
+  with_tool(() => {
+    expect run_on_den(in_windows_1252(fixes)) == CommandResult { stdout }
+    expect run_on_den(in_windows_1252(fixes.replace("elk", "bär")))
+      == CommandResult { exit_code: 1, stderr: "geofence: fixes:2: the data isn't valid UTF-8\n" }
+  })
+}
