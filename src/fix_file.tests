@@ -378,3 +378,52 @@ test "a header can't swallow a fix by gaining cells from it" {
   expect mistake("animal,time,x,y,habitat,\"\n{row},\",snow").starts_with("1: the header runs on")
   expect mistake("animal,time,x,y,\"Temp\n(C)\",a,b,c,d") == "no mistake"
 }
+
+type HighByte = u8 where it >= 0x80
+
+// A file of one fix, whose note is the column before x. `change` rewrites the cell at `at`.
+fn with_cell_changed(at: Size, position: Str, change: fn([u8]) -> List<u8>) -> List<u8> {
+  text = "animal,time,note,x,y,elk,2026-05-01T06:00:00Z,seen,{position}"
+  var cells = text.split(',').map(cell => copy cell.bytes)
+  cells[at] = change(cells[at])
+  concat([cells[..5].join(","), "\n", cells[5..].join(",")])
+}
+
+test "any bytes in an ignored column or its heading change nothing" (bytes: List<HighByte>) {
+  (at, position) = (each(2, 7), each("1,2", "NA,"))
+  (start, end) = each(("", ""), (`"`, `"`), ("\"a,\n", "\""))
+  plain = all_that_is_read(with_cell_changed(at, position, _ => concat([start, end])), skipping)
+  changed = with_cell_changed(at, position, _ => concat([start, bytes, end]))
+  expect plain is not none and all_that_is_read(changed, skipping) == plain
+}
+
+test "a byte that isn't UTF-8 stops the run in each cell that's used, and is never a space" {
+  (at, position) = (each(5, 6, 8, 9), each("1,2", "NA,"))
+  for code in 0x80..=0xff {
+    byte = [u8(code)]
+    for file in [
+      with_cell_changed(at, position, cell => concat([byte, cell])),
+      with_cell_changed(at, position, cell => concat([cell, byte])),
+    ] {
+      expect mistake_in_bytes(file) == "2: the data isn't valid UTF-8"
+    }
+
+    expect mistake_in_bytes(concat(["animal,time,x,y,note\n,,,,", byte])).starts_with("2: ")
+    expect mistake_in_bytes(concat(["animal,time,x,y", byte])).starts_with("1: ")
+  }
+}
+
+fn mistake_in_bytes(file: [u8]) -> Text {
+  var reader = Reader(skipping)
+  for line in file.split('\n') {
+    reader.add_line(line) catch BadLine(e) { return "{e.line}: {e.message}" }
+  }
+
+  "no mistake"
+}
+
+test "a real replacement character isn't taken for a byte that's not UTF-8" {
+  expect read_tracks(header + "b\u{fffd}r,2026-05-01T06:00:00Z,1,2")[0].animal == "b\u{fffd}r"
+  format = Format { headings: Headings { y: "y\u{fffd}" } }
+  expect all_that_is_read(concat(["animal,time,x,y", [u8(0xb0)]]), format) is none
+}
