@@ -61,6 +61,8 @@
 - A row that can't be read stops the run, as do spaces outside a cell's quotes and lines of fixes that
   end in a lone CR.
 - Spaces around a cell's text are ignored, even no-break and zero-width ones and byte-order marks.
+- A byte that isn't UTF-8 is never a space. So a row with one isn't blank, even if it's in an ignored
+  column, and a heading with one isn't `animal`, `time`, `x` or `y`.
 - Animals' names are compared and sorted byte by byte, so `Elk` and `elk` are two animals. A name
   can't be empty or hold control characters.
 - Times are read to the microsecond, and finer digits are dropped. A leap second counts as the next

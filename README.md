@@ -108,6 +108,9 @@ This is CSV in UTF-8. The header names those four columns, in any order, and oth
 rows can be in any order too, and a blank one, such as `,,,`, is ignored. A time may leave out its
 seconds. It has to end in `Z` or its offset from UTC, unless you give `--offset`.
 
+An ignored column and its heading may have bytes that aren't UTF-8, as in an export that was saved in
+Windows-1252. In an animal, a time, an `x` or a `y`, such bytes stop the run.
+
 Coordinates, here and in the script, are in any one flat unit, such as UTM meters. They run from
 minus a billion to a billion, with up to 20 decimal places in a fix and 9 in the script. A finer one
 is refused, and never rounded.

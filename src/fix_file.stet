@@ -40,6 +40,8 @@ pub data Format {
 data Columns { animal: Size, time: Size, x: Size, y: Size, count: Size }
   where animal < count and time < count and x < count and y < count
 
+fn Columns.used(self) -> [Size; 4] { [@animal, @time, @x, @y] }
+
 pub type Reader {
   pub readonly format: Format,
   rows: csv.LineReader,
@@ -99,7 +101,10 @@ spec fn has_new_row(rows: csv.LineReader) -> Bool {
 
 pub fn Reader.add_line(edit self, line: [u8]) {
   claim csv.LineReader.add_line.calls.size == 1
-  claim before csv.LineReader.add_line(_, passed) { passed == line }
+  claim before csv.LineReader.add_line(_, passed) {
+    if line.utf8() is none { passed == system.escaped_name(line) } else { passed == line }
+  }
+
   claim @format == old @format
 
   // A row is taken or refused for what it says itself, whichever rows came before it.
@@ -134,7 +139,16 @@ pub fn Reader.add_line(edit self, line: [u8]) {
     @columns == old @columns
   }
 
-  match @rows.add_line(line) {
+  // The CSV reader only takes UTF-8, but a column that's ignored may hold anything. So each bad
+  // byte becomes an escape, as in a file's name, and `read_row` refuses those in the cells that it
+  // uses.
+  outcome = if line.utf8() is none {
+    @rows.add_line(system.decode_file_name(line))
+  } else {
+    @rows.add_line(line)
+  }
+
+  match outcome {
     :need_input => {}
     :invalid(kind) => fail bad_csv(@rows, kind)
     :row if is_blank(@rows.row) => {}
@@ -293,7 +307,7 @@ fn joins_whole_rows(cells: [Text], cells_per_row: Size) -> Bool {
 // `joins_whole_rows`. So if its first line could be the whole header, this measures by that line.
 fn swallows_a_dated_row(header: [Text], columns: Columns) -> Bool {
   open = header.find_where(cell => cell.has('\n')) else return false
-  if [columns.animal, columns.time, columns.x, columns.y].any(at => at > open) { return false }
+  if columns.used().any(at => at > open) { return false }
   text = header.join(",")
   text.split('\n').list()[1..].any(line => {
     line.count(",") >= open and line.split(',').any(starts_with_a_date)
@@ -384,6 +398,7 @@ spec fn says(cells: [Text], columns: Columns, format: Format, sighting: Sighting
 spec fn is_readable(cells: [Text], columns: Columns, format: Format) -> Bool {
   cells.size == columns.count
     and not joins_whole_rows(cells, columns.count)
+    and not uses_bad_bytes(cells, columns)
     and is_name(unpadded(cells[columns.animal]))
     and times.parse(unpadded(cells[columns.time]), format.offset) is not none
     and if has_no_position(cells, columns) {
@@ -398,6 +413,12 @@ spec fn has_no_position(cells: [Text], columns: Columns) -> Bool {
   cells.size == columns.count
     and unpadded(cells[columns.x]) is "" | "NA" | "Na" | "nA" | "na"
     and unpadded(cells[columns.y]) is "" | "NA" | "Na" | "nA" | "na"
+}
+
+fn uses_bad_bytes(cells: [Text], columns: Columns) -> Bool {
+  require cells.size == columns.count
+
+  columns.used().any(at => system.has_escapes(cells[at]))
 }
 
 fn is_missing(text: Str) -> Bool { text.is_empty() or text.equals_no_case_ascii("NA") }
@@ -430,6 +451,8 @@ fn read_row(cells: [Text], columns: Columns, format: Format, line: Int) -> (Str,
       message: "expected {columns.count} cells, as in the header, but found {cells.size}",
     }
   }
+
+  if uses_bad_bytes(cells, columns) { fail BadLine { line, message: "the data isn't valid UTF-8" } }
 
   animal = unpadded(cells[columns.animal])
   if not is_name(animal) {
