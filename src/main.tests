@@ -642,3 +642,37 @@ test "Windows-1252 stops the run only in a column that's used" with scenarios {
       == CommandResult { exit_code: 1, stderr: "geofence: fixes:2: the data isn't valid UTF-8\n" }
   })
 }
+
+test "a time that's finer than a microsecond is refused, even in a failed fix" with scenarios {
+  fine = """
+    animal,time,x,y
+    elk,2026-05-01T06:00:00.0000001Z,0,0
+    elk,2026-05-01T08:00:00.0000009Z,0,0
+    """
+  failed = """
+    animal,time,x,y
+    elk,2026-05-01 06:00,0,0
+    elk,2026-05-01 07:00:00.0000000001,NA,NA
+    """
+  rule = "time should be a time with at most 6 decimal places"
+  with_tool(() => {
+    expect is_refused(run_on_den(fine), 1, "fixes:2: {rule}")
+    expect is_refused(run_on_den(failed, "--offset Z --skip-failed"), 1, "fixes:3: {rule}")
+  })
+}
+
+test "zeros at the end of a time don't count" with scenarios {
+  fixes = """
+    animal,time,x,y
+    elk,2026-05-01T06:00:00.0000000Z,0,0
+    elk,2026-05-01T10:00:00.000000000+02:00,0,0
+    elk,2026-05-01T10:00:00.000001000Z,0,0
+    """
+  stdout = """
+    animal,zone,first,last,seconds,fixes
+    elk,den,2026-05-01T06:00:00Z,2026-05-01T08:00:00Z,7200,2
+    elk,den,2026-05-01T10:00:00.000001Z,2026-05-01T10:00:00.000001Z,0,1
+
+    """
+  with_tool(() => { expect run_on_den(fixes) == CommandResult { stdout } })
+}
