@@ -32,10 +32,21 @@ spec fn is_completed_as(text: [u8], ending: [u8], moment: Moment) -> Bool {
     or (text.size >= 16 and means(text[..16] + ":00" + text[16..] + ending, moment))
 }
 
+// Whether a Moment can hold this time: it's no leap second, and each of its decimal places past the
+// sixth is zero.
+spec fn needs_no_rounding(text: [u8]) -> Bool {
+  not appears_at(text, ":60", 16) and every at in 26..text.size {
+    if text[19] == '.' and (every place in 20..=at { text[place] is '0'..='9' }) { text[at] == '0' }
+  }
+}
+
 // `offset` is for a time that has none of its own.
 pub inline fn parse(text: Str, offset: Offset?) -> Moment? {
   // A time that's written in full means what it says, whatever the offset.
   claim if time.parse(text) is some(moment) { result == moment }
+
+  // No time is rounded.
+  claim if result is not none { needs_no_rounding(text) }
 
   // Nothing is ever added to a time but zero seconds and the given offset.
   claim if result is some(moment) {

@@ -56,3 +56,23 @@ test "an offset is spelled as a time's own is, and holds nothing else" {
     each("", "UTC", "07:00", "-7", "+24:00", "-07:60", ".5Z", ":00Z", " Z", "Z ")
   )
 }
+
+type Digit = Int where 0 <= it <= 9
+
+test "a time is printed back as it was written, or refused" (
+  micros: [Digit; 6],
+  zeros: u8,
+  last: Digit,
+) {
+  fraction = micros.map(digit => "{digit}").join("") + "0".repeat(zeros) + "{last}"
+  second = each("00", "59", "60")
+  written = "2016-12-31T23:59:{second}.{fraction}"
+  is_exact = last == 0 and second != "60"
+  expected = if is_exact { written.without_trailing_zeros() + "Z" } else { "refused" }
+  expect in_utc(written + each("", "000") + each("", "Z", "+00:00"), "Z") == expected
+}
+
+test "an offset's digits aren't taken for decimal places" {
+  text = "2026-05-01T12:15:00" + each("", ".0", ".00000", ".000000", ".0000000")
+  expect in_utc(text + each("", "+0545", "+05:45"), "+0545") == "2026-05-01T06:30:00Z"
+}
