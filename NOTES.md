@@ -7,6 +7,9 @@
   that died for a month would add two weeks to a visit. So we keep rule 6, and add nothing on that
   side, as where there's no fix at all. That holds whether the fix beyond the silence is inside the
   zone or outside it.
+- **Should a leap second be refused?** Our times have no place for `23:59:60`. Taking it for the next
+  second would print another time than was written, and could put two fixes out of order. So we keep
+  rule 14, and refuse it. Durations don't count leap seconds.
 - **May a header of several lines have one more check than the count of commas?** A header that
   swallows a row can gain cells from it, so that neither line has enough commas, as with
   `animal,time,x,y,habitat,"` above `elk,2026-05-01T06:00:00Z,0,0,",snow`. Rule 13 forbids losing that
@@ -32,6 +35,7 @@
 11. An estimate is never less than its visit's duration.
 12. No stretch of time is counted in two of an animal's visits to one zone.
 13. If each line of my file is a whole row, stray quotes never lose a fix or make one up.
+14. My times are used exactly as I wrote them, or refused.
 
 ## Other rules that a user would notice
 - A silence of exactly `max_gap` doesn't end a visit, and half of it counts in an estimate. `max_gap`
@@ -65,8 +69,6 @@
   column, and a heading with one isn't `animal`, `time`, `x` or `y`.
 - Animals' names are compared and sorted byte by byte, so `Elk` and `elk` are two animals. A name
   can't be empty or hold control characters.
-- Times are read to the microsecond, and finer digits are dropped. A leap second counts as the next
-  second. Two fixes that come to one time in these ways are at the same instant.
 - A time with no seconds can't have a fraction. An offset, in a time or in `--offset`, is `Z`, `z`, or
   a sign and then `hh:mm`, `hhmm` or `hh`.
 - Two positions of an animal at one instant stop the run if they differ at all, and the message names

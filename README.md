@@ -106,7 +106,9 @@ A polygon that crosses or touches itself is rejected before any fixes are read:
 
 This is CSV in UTF-8. The header names those four columns, in any order, and others are ignored. The
 rows can be in any order too, and a blank one, such as `,,,`, is ignored. A time may leave out its
-seconds. It has to end in `Z` or its offset from UTC, unless you give `--offset`.
+seconds. It has to end in `Z` or its offset from UTC, unless you give `--offset`. It has up to 6
+decimal places, not counting zeros at the end. A finer time or a leap second is refused, even in a
+failed fix, and never rounded.
 
 An ignored column and its heading may have bytes that aren't UTF-8, as in an export that was saved in
 Windows-1252. In an animal, a time, an `x` or a `y`, such bytes stop the run.
@@ -220,8 +222,9 @@ it, that it splits them rightly, and that the spaces around a cell are dropped a
 - A coordinate is used exactly as it's written, or is refused. That's proved for up to 9 decimal
   places, where it's read just as a script's is. For 10 to 20 places, that it's accepted and gets its
   exact value is only tested.
-- A time that's written in full means what it says, whatever `--offset` is. Nothing is ever added to a
-  time but zero seconds and that offset. That the shortened forms are accepted is only tested.
+- A time is refused if it has any digit but zero past the sixth decimal place, or is a leap second.
+  Any other that's written in full means what it says, whatever `--offset` is. Nothing is ever added to
+  a time but zero seconds and that offset. That the shortened forms are accepted is only tested.
 - Each real fix reaches its own animal's track, in order of time. None is lost, apart from exact
   repeats, and none is made up, so a failed fix is in no track. An animal that's in two places at
   once stops the run.
@@ -235,7 +238,7 @@ it, that it splits them rightly, and that the spaces around a cell are dropped a
   longer than `max_gap`. Each fix that's inside is in exactly one visit.
 - There's one row for each visit, in the order given above, with its animal, its zone, its first and
   last times and its count. Between those times, the animal is never seen outside the zone, and is
-  never silent for longer than `max_gap`, with times taken to the microsecond.
+  never silent for longer than `max_gap`.
 - A row's estimate is exactly what's described above, and is never less than its duration. The time
   that it counts includes no fix outside the zone, and no part of a silence longer than `max_gap`. No
   time is counted in two of an animal's visits to one zone.

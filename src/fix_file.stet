@@ -476,15 +476,19 @@ inline fn read_coordinate(cell: Str, column: Str, line: Int) -> FineCoordinate {
     else fail bad_cell(line, column, cell, fine_syntax.coordinate_rule)
 }
 
-fn bad_time(line: Int, cell: Str, format: Format) -> BadLine {
-  column = format.headings.time
-  if format.offset is not none {
-    return bad_cell(line, column, cell, "a date and a time, such as 2026-05-01 06:30:00")
+fn expected_time(cell: Str, format: Format) -> Str {
+  if times.is_time(cell) {
+    if times.is_too_fine(cell) { return "a time with at most 6 decimal places" }
+    if times.is_leap_second(cell) { return "a time that isn't a leap second" }
   }
 
-  expected = "a time with its offset from UTC, such as 2026-05-01T06:30:00Z"
-  var problem = bad_cell(line, column, cell, expected)
-  if times.lacks_offset(cell) {
+  if format.offset is not none { return "a date and a time, such as 2026-05-01 06:30:00" }
+  "a time with its offset from UTC, such as 2026-05-01T06:30:00Z"
+}
+
+fn bad_time(line: Int, cell: Str, format: Format) -> BadLine {
+  var problem = bad_cell(line, format.headings.time, cell, expected_time(cell, format))
+  if format.offset is none and times.lacks_offset(cell) {
     problem.message.add("; use --offset for times that have none")
   }
 

@@ -68,7 +68,7 @@ test "two places at one time are refused, however the time is written" {
 test "a row is read exactly, wherever its columns are" (point: FinePoint, seed: u64) {
   var columns = [
     ("animal", "elk"),
-    ("time", "2028-03-01T05:00:59.0000019+05:45"),
+    ("time", "2028-03-01T05:00:59.0000010+05:45"),
     ("x", "{point.x}"),
     ("y", "{point.y}"),
     ("xy", "7"),
@@ -240,8 +240,17 @@ test "a time that only lacks an offset is refused with a hint" {
     == `2: time should be a date and a time, such as 2026-05-01 06:30:00, but is "2026-05-01"`
 }
 
+test "a time that would need rounding is refused with the reason" {
+  format = each(Format {}, Format { offset: "Z" })
+  ending = each("Z", "")
+  expect mistake(header + "elk,2026-05-01T06:00:00.1234567{ending},1,2", format)
+    .starts_with("2: time should be a time with at most 6 decimal places, but is")
+  expect mistake(header + "elk,2016-12-31T23:59:60{ending},1,2", format)
+    .starts_with("2: time should be a time that isn't a leap second, but is")
+}
+
 test "swallowed rows are refused, whichever form their times have" {
-  hidden = "2026-05-01 06:30" + each("", "Z", "-07", ":00", ":00.000")
+  hidden = "2026-05-01 06:30" + each("", "Z", "-07", ":00", ":00.000", ":00.0000001")
   format = each(Format {}, Format { offset: "-07:00" })
   file = "animal,time,x,y,note\nelk,2026-05-01T06:00:00Z,0,0,\"\nelk,{hidden},50,0,\""
   expect mistake(file, format).ends_with("look for a stray quote")

@@ -40,10 +40,25 @@ spec fn needs_no_rounding(text: [u8]) -> Bool {
   }
 }
 
+const end_of_seconds = "2026-05-01T06:30:00".size
+const end_of_micros = "2026-05-01T06:30:00.000000".size
+const digits = ascii_set("0123456789")
+
+// `time.parse` would drop these places.
+pub fn is_too_fine(text: [u8]) -> Bool {
+  if text.size <= end_of_micros or text[end_of_seconds] != '.' { return false }
+  text.skip(end_of_micros, "0") < text.skip(end_of_seconds + 1, digits)
+}
+
+// `time.parse` would move this to the next second.
+pub fn is_leap_second(text: [u8]) -> Bool {
+  text.size > end_of_minutes and text[end_of_minutes..].starts_with(":60")
+}
+
 // `offset` is for a time that has none of its own.
 pub inline fn parse(text: Str, offset: Offset?) -> Moment? {
   // A time that's written in full means what it says, whatever the offset.
-  claim if time.parse(text) is some(moment) { result == moment }
+  claim if time.parse(text) is some(moment) and needs_no_rounding(text) { result == moment }
 
   // No time is rounded.
   claim if result is not none { needs_no_rounding(text) }
@@ -54,6 +69,7 @@ pub inline fn parse(text: Str, offset: Offset?) -> Moment? {
       or (offset is some(given) and is_completed_as(text, given, moment))
   }
 
+  if is_too_fine(text) or is_leap_second(text) { return none }
   time.parse(text) else parse_shortened(text, offset)
 }
 
@@ -69,13 +85,12 @@ pub fn lacks_offset(text: Str) -> Bool {
   var full = with_seconds(text)
 
   // Which minute can have a leap second depends on the offset, so here any of them can.
-  if full.size > end_of_minutes and full[end_of_minutes..].starts_with(":60") {
-    full[end_of_minutes + 1] = '0'
-  }
-
+  if is_leap_second(full) { full[end_of_minutes + 1] = '0' }
   full.push('Z')
   time.parse(full) is not none
 }
 
-// Whether this is a time in any of its forms.
-pub fn is_time(text: Str) -> Bool { parse(text, none) is not none or lacks_offset(text) }
+// Whether this is a time in any of its forms, even one that would need rounding.
+pub fn is_time(text: Str) -> Bool {
+  parse_shortened(text, none) is not none or lacks_offset(text)
+}

@@ -19,9 +19,12 @@ test "a time with no offset takes the one that's given, or is refused" {
   expect in_utc(text, none) == "refused"
 }
 
-test "the given offset decides what's a leap second, and what's in the years 0 to 9999" {
-  expect in_utc("2016-12-31 16:59:60", "-07:00") == "2017-01-01T00:00:00Z"
+test "a leap second is refused, whatever the offset" {
+  expect in_utc("2016-12-31 16:59:60", "-07:00") == "refused"
   expect in_utc("2016-12-31 23:59:60", "-07:00") == "refused"
+}
+
+test "the given offset decides what's in the years 0 to 9999" {
   expect in_utc("9999-12-31 23:59", "-00:01") == "refused"
   expect in_utc("0000-01-01 00:00", "+00:01") == "refused"
 }
