@@ -33,3 +33,11 @@ east=$(best_time zones fixes out)
 cmp expected out
 expect_within "running east" "$east" 2 "$north"
 expect_within "running north" "$north" 2 "$east"
+
+# It's turned to run west, south, northeast, northwest, and a little north of east.
+for turn in "-1 0 0 -1" "0 1 -1 0" "1 -1 1 1" "-1 -1 1 -1" "12 -1 1 12"; do
+  river $turn
+  turned=$(best_time zones fixes out)
+  cmp expected out
+  expect_within "turned by $turn" "$turned" 3 "$north"
+done
