@@ -36,6 +36,7 @@
 12. No stretch of time is counted in two of an animal's visits to one zone.
 13. If each line of my file is a whole row, stray quotes never lose a fix or make one up.
 14. My times are used exactly as I wrote them, or refused.
+15. No report changes for the sake of speed, even for a fix on a boundary.
 
 ## Other rules that a user would notice
 - A silence of exactly `max_gap` doesn't end a visit, and half of it counts in an estimate. `max_gap`

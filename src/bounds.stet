@@ -1,5 +1,5 @@
 // Upright rectangles around edges, for ruling out many edges with one test.
-import ./edges { Edge, edges_meet, meeting_edges_overlap }
+import ./edges { Edge, crosses_ray, edges_meet, is_on_edge, meeting_edges_overlap }
 import ./geometry { Coordinate, FinePoint, Point }
 
 pub data Bounds { left: Coordinate, right: Coordinate, bottom: Coordinate, top: Coordinate }
@@ -27,8 +27,11 @@ pub fn Bounds.around(edges: [Edge]) -> Bounds {
   bounds
 }
 
-pub fn Bounds.is_level_with(self, point: FinePoint) -> Bool {
-  point.y.is_at_least(@bottom) and point.y.is_at_most(@top)
+pub fn Bounds.contains(self, point: FinePoint) -> Bool {
+  point.x.is_at_least(@left)
+    & point.x.is_at_most(@right)
+    & point.y.is_at_least(@bottom)
+    & point.y.is_at_most(@top)
 }
 
 pub fn Bounds.is_clear_of(self, edge: Edge) -> Bool {
@@ -43,4 +46,31 @@ pub proof fn clear_edge_meets_nothing_inside(bounds: Bounds, inside: Edge, edge:
   claim not edges_meet(inside, edge)
 
   if edges_meet(inside, edge) { meeting_edges_overlap(inside, edge) }
+}
+
+// Whether each edge starts where the one before it ends.
+pub spec fn is_path(edges: [Edge]) -> Bool {
+  every i in 1..edges.size { edges[i - 1].to == edges[i].from }
+}
+
+// Whether a path within these bounds crosses the ray from a point outside them an odd number of
+// times. That depends only on its ends, however it winds between them.
+pub fn Bounds.passes_right_of(self, from: Point, to: Point, point: FinePoint) -> Bool {
+  not point.x.is_at_least(@left) and point.y.is_at_least(from.y) != point.y.is_at_least(to.y)
+}
+
+pub proof fn ends_decide_crossings(bounds: Bounds, path: [Edge], point: FinePoint) {
+  require path.size > 0, is_path(path), not bounds.contains(point)
+  require every edge in path { encloses(bounds, edge) }
+  claim every edge in path { not is_on_edge(point, edge) }
+  claim path.count(edge => crosses_ray(edge, point)) % 2
+    == Int(bounds.passes_right_of(path[0].from, path[path.size - 1].to, point))
+
+  ends_decide_crossing(bounds, path[path.size - 1], point)
+  if path.size > 1 { ends_decide_crossings(bounds, path[..path.size - 1], point) }
+}
+
+proof fn ends_decide_crossing(bounds: Bounds, edge: Edge, point: FinePoint) {
+  require encloses(bounds, edge), not bounds.contains(point)
+  claim crosses_ray(edge, point) == bounds.passes_right_of(edge.from, edge.to, point)
 }

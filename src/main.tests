@@ -676,3 +676,40 @@ test "zeros at the end of a time don't count" with scenarios {
     """
   with_tool(() => { expect run_on_den(fixes) == CommandResult { stdout } })
 }
+
+test "fixes on and beside the banks of a long river are placed exactly" with scenarios {
+  south = List.filled_by(101, i => "({10 * i}, {10 * (i % 2)})")
+  north = List.filled_by(101, i => "({1000 - 10 * i}, {200 + 10 * (i % 2)})")
+  zones = """
+    max_gap = 2h
+    shape river = polygon({(south + north).join(", ")})
+    zone island = circle((500, 100), 5)
+    zone water = (river minus island) union circle((9000, 9000), 5)
+    """
+  input = """
+    animal,time,x,y
+    otter,2026-05-01T00:00:00Z,0,0
+    otter,2026-05-01T01:00:00Z,15,5
+    otter,2026-05-01T02:00:00Z,15,4.99999999999999999999
+    otter,2026-05-01T03:00:00Z,5,10
+    otter,2026-05-01T04:00:00Z,505,100
+    otter,2026-05-01T05:00:00Z,505.00000000000000000001,100
+    otter,2026-05-01T06:00:00Z,990,210
+    otter,2026-05-01T07:00:00Z,20,210
+    otter,2026-05-01T08:00:00Z,9000,9005
+    otter,2026-05-01T09:00:00Z,1000.00000000000000000001,100
+    """
+  stdout = """
+    animal,zone,first,last,seconds,fixes
+    otter,island,2026-05-01T04:00:00Z,2026-05-01T04:00:00Z,0,1
+    otter,water,2026-05-01T00:00:00Z,2026-05-01T01:00:00Z,3600,2
+    otter,water,2026-05-01T03:00:00Z,2026-05-01T03:00:00Z,0,1
+    otter,water,2026-05-01T05:00:00Z,2026-05-01T06:00:00Z,3600,2
+    otter,water,2026-05-01T08:00:00Z,2026-05-01T08:00:00Z,0,1
+
+    """
+  with_tool(() => {
+    write_file("zones", zones)
+    expect run_command("--csv zones -", input: input) == CommandResult { stdout }
+  })
+}

@@ -1,38 +1,45 @@
 // Polygons, whose outlines never cross or touch themselves.
-import ./bounds { Bounds, clear_edge_meets_nothing_inside, encloses }
+import ./bounds {
+  Bounds, clear_edge_meets_nothing_inside, encloses, ends_decide_crossings, is_path,
+}
 import ./edges { Edge, crosses_ray, edges_meet, is_on_edge }
 import ./geometry { FinePoint, Point }
 
 pub type Corners = List<Point> where it.size >= 3
 
-// A surveyed boundary has many thousands of edges. So they're taken in stretches of this many, and
-// a stretch is skipped if its bounds show that it can't matter.
+// A surveyed boundary has many thousands of edges. So they're taken in stretches, and those in
+// longer sections, and the bounds of either often save looking at its edges.
 const stretch_size = 64
+const section_size = 16 * stretch_size
 
-pub type Polygon { pub readonly edges: List<Edge>, stretches: List<Bounds> }
-  claim is_simple(@edges)
-  claim are_bounds_of(@stretches, @edges)
+pub type Polygon { pub readonly edges: List<Edge>, stretches: List<Bounds>, sections: List<Bounds> }
+  claim is_simple(@edges) and is_path(@edges)
+  claim are_bounds_of(@stretches, @edges, stretch_size)
+  claim are_bounds_of(@sections, @edges, section_size)
 
-spec fn are_bounds_of(stretches: [Bounds], edges: [Edge]) -> Bool {
-  stretches.size == edges.size.ceil_div(stretch_size)
-    and every i, edge in edges { encloses(stretches[i / stretch_size], edge) }
+// The number of edges in a group, which is a stretch or a section.
+type GroupSize = Int where it == stretch_size or it == section_size
+
+spec fn are_bounds_of(groups: [Bounds], edges: [Edge], size: GroupSize) -> Bool {
+  groups.size == edges.size.ceil_div(size)
+    and every i, edge in edges { encloses(groups[i / size], edge) }
 }
 
-// The positions of a stretch's edges, leaving out any from `limit` on.
-fn span(stretch: Int, limit: Int) -> (Int, Int) {
-  (stretch * stretch_size, min((stretch + 1) * stretch_size, limit))
+// The positions of a group's edges, leaving out any from `limit` on.
+fn span(group: Int, size: GroupSize, limit: Int) -> (Int, Int) {
+  (group * size, min((group + 1) * size, limit))
 }
 
-fn bound_stretches(edges: [Edge]) -> List<Bounds> {
-  claim are_bounds_of(result, edges)
+fn bound_groups(edges: [Edge], size: GroupSize) -> List<Bounds> {
+  claim are_bounds_of(result, edges, size)
 
-  var stretches = List<Bounds>()
-  for stretch in 0..edges.size.ceil_div(stretch_size) {
-    (start, end) = span(stretch, edges.size)
-    stretches.push(Bounds.around(edges[start..end]))
+  var groups = List<Bounds>()
+  for group in 0..edges.size.ceil_div(size) {
+    (start, end) = span(group, size, edges.size)
+    groups.push(Bounds.around(edges[start..end]))
   }
 
-  stretches
+  groups
 }
 
 // Two edges that meet where they shouldn't. Edge n starts at corner n.
@@ -81,7 +88,7 @@ fn clashes(edges: [Edge], first: Int, second: Int) -> Bool {
 }
 
 fn find_clash(edges: [Edge], stretches: [Bounds]) -> Clash? {
-  proved require are_bounds_of(stretches, edges)
+  proved require are_bounds_of(stretches, edges, stretch_size)
   claim (result is none) == is_simple(edges)
   claim if result is some(clash) {
     clash.first < clash.second < edges.size and edges_clash(edges, clash.first, clash.second)
@@ -98,7 +105,7 @@ fn find_clash(edges: [Edge], stretches: [Bounds]) -> Clash? {
         if first < stretch * stretch_size { not edges_clash(edges, first, second) }
       }
 
-      (start, end) = span(stretch, second)
+      (start, end) = span(stretch, stretch_size, second)
       if stretches[stretch].is_clear_of(edges[second]) {
         prove every first in start..end { not edges_clash(edges, first, second) } by {
           clear_edge_meets_nothing_inside(stretches[stretch], edges[first], edges[second])
@@ -125,9 +132,9 @@ pub fn Polygon.new(corners: Corners) -> Polygon {
   }
 
   edges = outline(corners)
-  stretches = bound_stretches(edges)
+  stretches = bound_groups(edges, stretch_size)
   if find_clash(edges, stretches) is some(clash) { fail clash }
-  Polygon { edges, stretches }
+  Polygon { edges, stretches, sections: bound_groups(edges, section_size) }
 }
 
 // A point is in a polygon if it's on the outline, or a ray from it crosses the outline an odd
@@ -137,29 +144,44 @@ pub spec fn is_in_polygon(point: FinePoint, polygon: Polygon) -> Bool {
     or polygon.edges.count(edge => crosses_ray(edge, point)) % 2 == 1
 }
 
+// The bounds and the end of the section that has the edge at `at`, or of just its stretch if the
+// point is within the section's bounds.
+inline fn Polygon.group_at(self, at: Size, point: FinePoint) -> (Bounds, Size) {
+  require at < @edges.size
+  claim at < result.1 <= @edges.size
+  claim every edge in @edges[at..result.1] { encloses(result.0, edge) }
+
+  section = at / section_size
+  if not @sections[section].contains(point) {
+    return (@sections[section], span(section, section_size, @edges.size).1)
+  }
+
+  stretch = at / stretch_size
+  (@stretches[stretch], span(stretch, stretch_size, @edges.size).1)
+}
+
 pub fn Polygon.contains(self, point: FinePoint) -> Bool {
   claim result == is_in_polygon(point, self)
   claim never panics
 
-  var crossings = 0
-  for stretch, bounds in @stretches {
-    invariant every edge in @edges[..min(stretch * stretch_size, @edges.size)] {
-      not is_on_edge(point, edge)
+  // This leaves out pairs of crossings, so it only tells whether they're odd or even.
+  var crossings = 0, done = 0
+  while done < @edges.size {
+    invariant 0 <= crossings <= done <= @edges.size
+    invariant every edge in @edges[..done] { not is_on_edge(point, edge) }
+    invariant crossings % 2 == @edges[..done].count(edge => crosses_ray(edge, point)) % 2
+
+    (bounds, end) = @group_at(done, point)
+    edges = @edges[done..end]
+    if bounds.contains(point) {
+      if edges.any(edge => edge.contains(point)) { return true }
+      crossings += edges.count(edge => edge.passes_right_of(point))
+    } else {
+      proof ends_decide_crossings(bounds, edges, point)
+      crossings += Int(bounds.passes_right_of(edges[0].from, edges[edges.size - 1].to, point))
     }
 
-    invariant crossings
-      == @edges[..min(stretch * stretch_size, @edges.size)].count(edge => crosses_ray(edge, point))
-
-    (start, end) = span(stretch, @edges.size)
-    edges = @edges[start..end]
-    prove every edge in edges { encloses(bounds, edge) }
-    if not bounds.is_level_with(point) {
-      prove edges.count(edge => crosses_ray(edge, point)) == 0
-      continue
-    }
-
-    if edges.any(edge => edge.contains(point)) { return true }
-    crossings += edges.count(edge => edge.passes_right_of(point))
+    done = end
   }
 
   crossings % 2 == 1

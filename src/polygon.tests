@@ -116,6 +116,24 @@ test "a long outline is followed from one stretch to the next" {
   }
 }
 
+test "a long outline is followed from one section to the next, whichever way it runs" {
+  teeth = each(510, 511, 600)
+  (is_swapped, sign) = (each(false, true), each(1, -1))
+  polygon = through(saw(teeth).map(corner => moved(corner, is_swapped, sign)))
+  for y in -1..=2 * teeth + 1 {
+    for x in -1..=4 {
+      (east, north) = moved((x, y), is_swapped, sign)
+      expect polygon.contains(at(Number(east), Number(north)).fine())
+        == (0 <= y <= 2 * teeth and 0 <= x <= if y % 2 == 1 { 3 } else { 1 })
+    }
+  }
+}
+
+fn moved(corner: (Int, Int), is_swapped: Bool, sign: Int) -> (Int, Int) {
+  (x, y) = (sign * corner.0, sign * corner.1)
+  if is_swapped { (y, x) } else { (x, y) }
+}
+
 test "a clash is found between edges that are far apart along the outline" {
   notch = each(2, 62, 64, 66, 128, 198)
   var corners = saw(100)
