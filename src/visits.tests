@@ -1,3 +1,4 @@
+import tasks
 import ./geometry { Number, Point }
 
 fn near_and_far(max_gap: Str) -> Script {
@@ -73,4 +74,17 @@ test "an estimate takes in none of a silence that's longer than the script allow
 test "an estimate can be thousands of years long" {
   age = 4000 * 365 * 24h
   expect estimates_for("5000y", [(0h, 10), (age, 0), (age * 2, 10)]) == [[age], []]
+}
+
+test "memory doesn't grow with the number of fixes times the number of zones" {
+  circles = List.filled_by(500, n => "zone z{n} = circle(({40 * n}, 0), 5)")
+  zones = script.parse("max_gap = 1h {circles.join(" ")}")
+  track = track_of(List.filled_by(20_000, x => (1m * x, x)))
+
+  // Even one bit for each fix and zone would take more than this.
+  found = tasks.isolated(limits: tasks.Limits { memory: 1 << 20 }, () => {
+    visits_by_zone(zones, track).sum(visits => visits.size)
+  })
+
+  expect found == 500
 }
