@@ -35,3 +35,33 @@ test "a zone holds just the spots that the model's does, and the same a hair awa
 
   expect rows(zones, reader.finish()).map(row => row.animal) == expected
 }
+
+type Stay = Int where 1 <= it <= 130
+
+test "a long track's visits are its runs of fixes in the model's zone" (
+  grid: Grid,
+  area: Area,
+  stays: [(Spot, Nudge, Stay, Bool); 6],
+) {
+  zones = script.parse("max_gap = 1s  zone z = {grid.source(area)}")
+  var reader = fix_file.Reader(), expected = List<(Moment, Int)>()
+  var now = Moment.epoch(), is_visiting = false
+  reader.add_line("animal,time,x,y")
+  for (spot, nudge, fixes, follows_outage) in stays {
+    if grid.is_off_map(spot, nudge) { continue }
+    if follows_outage { now += 1us }
+    if covers(area, spot, nudge) {
+      if follows_outage or not is_visiting { expected.push((now, 0)) }
+      expected[expected.size - 1].1 += fixes
+    }
+
+    is_visiting = covers(area, spot, nudge)
+    position = grid.position(spot.x, spot.y, nudge)
+    for _ in 0..fixes {
+      reader.add_line("elk,{now},{position}")
+      now += 1s
+    }
+  }
+
+  expect rows(zones, reader.finish()).map(row => (row.first, row.fixes)) == expected
+}

@@ -61,3 +61,12 @@ shapes polygon 'zone z%d ='
 check "a zone for each polygon" 15
 shapes polygon union
 check "a union of polygons" 15
+shapes circle 'zone z%d ='
+check "a zone for each circle" 15
+shapes circle 'minus circle((0, 0), 1) zone z%d ='
+check "zones of several shapes" 20
+
+# These fixes jump all over the square.
+inside=$(wander 10000)
+shapes polygon 'zone z%d ='
+check "scattered fixes" 60
