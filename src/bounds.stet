@@ -1,6 +1,6 @@
-// Upright rectangles around edges, for ruling out many edges with one test.
+// Upright rectangles, for ruling out many edges or points with one test.
 import ./edges { Edge, crosses_ray, edges_meet, is_on_edge, meeting_edges_overlap }
-import ./geometry { Coordinate, FinePoint, Point }
+import ./geometry { Circle, Coordinate, FinePoint, Point, fine_offset, fine_steps, is_in_circle }
 
 pub data Bounds { left: Coordinate, right: Coordinate, bottom: Coordinate, top: Coordinate }
 
@@ -27,6 +27,50 @@ pub fn Bounds.around(edges: [Edge]) -> Bounds {
   bounds
 }
 
+pub fn Bounds.around_points(points: [FinePoint]) -> Bounds {
+  require points.size > 0
+  claim every point in points { result.contains(point) }
+
+  FinePoint { x, y } = points[0]
+  var bounds = Bounds { left: x.floor, right: x.floor, bottom: y.floor, top: y.floor }
+  for point in points {
+    bounds.left = min(bounds.left, point.x.floor)
+    bounds.right = max(bounds.right, point.x.ceiling())
+    bounds.bottom = min(bounds.bottom, point.y.floor)
+    bounds.top = max(bounds.top, point.y.ceiling())
+  }
+
+  bounds
+}
+
+// A circle can reach off the map, where there are no points.
+pub fn Bounds.around_circle(circle: Circle) -> Bounds {
+  Circle { center, radius } = circle
+  Bounds {
+    left: max(center.x - radius, -1_000_000_000),
+    right: min(center.x + radius, 1_000_000_000),
+    bottom: max(center.y - radius, -1_000_000_000),
+    top: min(center.y + radius, 1_000_000_000),
+  }
+}
+
+pub proof fn circle_is_within_bounds(circle: Circle, point: FinePoint) {
+  claim if is_in_circle(point, circle) { Bounds.around_circle(circle).contains(point) }
+
+  (dx, dy) = (fine_offset(circle.center.x, point.x), fine_offset(circle.center.y, point.y))
+  offsets_are_within_radius(dx, dy, circle.radius.units * fine_steps)
+}
+
+proof fn offsets_are_within_radius(dx: Int, dy: Int, radius: Int) {
+  require radius >= 0
+  claim if dx * dx + dy * dy <= radius * radius { dx.abs() <= radius and dy.abs() <= radius }
+}
+
+pub fn Bounds.overlaps(self, other: Bounds) -> Bool {
+  (@left <= other.right) & (other.left <= @right) & (@bottom <= other.top) & (other.bottom <= @top)
+}
+
+// Each side's test is hard to predict, so it's quicker to make all four than to branch on each.
 pub fn Bounds.contains(self, point: FinePoint) -> Bool {
   point.x.is_at_least(@left)
     & point.x.is_at_most(@right)

@@ -28,6 +28,8 @@ pub fn FineCoordinate.at(floor: Coordinate) -> FineCoordinate {
 
 pub spec fn FineCoordinate.units(self) -> Int { @floor.units * fine_steps + @excess }
 
+pub fn FineCoordinate.ceiling(self) -> Coordinate { Number.units(@floor.units + Int(@excess > 0)) }
+
 // These compare with a script's coordinate, exactly.
 pub fn FineCoordinate.is_at_least(self, other: Coordinate) -> Bool {
   claim result == (@units() >= other.units * fine_steps)

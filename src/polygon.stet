@@ -12,8 +12,15 @@ pub type Corners = List<Point> where it.size >= 3
 const stretch_size = 64
 const section_size = 16 * stretch_size
 
-pub type Polygon { pub readonly edges: List<Edge>, stretches: List<Bounds>, sections: List<Bounds> }
-  claim is_simple(@edges) and is_path(@edges)
+pub type Polygon {
+  pub readonly edges: List<Edge>,
+  pub readonly bounds: Bounds,
+  stretches: List<Bounds>,
+  sections: List<Bounds>,
+}
+  claim is_simple(@edges)
+  claim is_path(@edges) and @edges.size > 0 and @edges[@edges.size - 1].to == @edges[0].from
+  claim every edge in @edges { encloses(@bounds, edge) }
   claim are_bounds_of(@stretches, @edges, stretch_size)
   claim are_bounds_of(@sections, @edges, section_size)
 
@@ -134,7 +141,12 @@ pub fn Polygon.new(corners: Corners) -> Polygon {
   edges = outline(corners)
   stretches = bound_groups(edges, stretch_size)
   if find_clash(edges, stretches) is some(clash) { fail clash }
-  Polygon { edges, stretches, sections: bound_groups(edges, section_size) }
+  Polygon {
+    edges,
+    bounds: Bounds.around(edges),
+    stretches,
+    sections: bound_groups(edges, section_size),
+  }
 }
 
 // A point is in a polygon if it's on the outline, or a ray from it crosses the outline an odd
@@ -142,6 +154,14 @@ pub fn Polygon.new(corners: Corners) -> Polygon {
 pub spec fn is_in_polygon(point: FinePoint, polygon: Polygon) -> Bool {
   polygon.edges.any(edge => is_on_edge(point, edge))
     or polygon.edges.count(edge => crosses_ray(edge, point)) % 2 == 1
+}
+
+pub proof fn polygon_is_within_bounds(polygon: Polygon, point: FinePoint) {
+  claim if is_in_polygon(point, polygon) { polygon.bounds.contains(point) }
+
+  if not polygon.bounds.contains(point) {
+    ends_decide_crossings(polygon.bounds, polygon.edges, point)
+  }
 }
 
 // The bounds and the end of the section that has the edge at `at`, or of just its stretch if the

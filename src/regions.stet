@@ -1,7 +1,9 @@
 // Shapes, and what's made from them by union, intersection and subtraction.
+import ./batches { Batch, Slot, Subset }
+import ./bounds { Bounds, circle_is_within_bounds }
 import ./edges { is_on_edge }
 import ./geometry { Circle, FinePoint, is_in_circle, squared_distance, squared_radius }
-import ./polygon { Polygon, is_in_polygon }
+import ./polygon { Polygon, is_in_polygon, polygon_is_within_bounds }
 
 pub type Operator = union | intersect | minus
 
@@ -13,7 +15,7 @@ pub type Region =
   | polygon(Polygon)
   | combined(left: RegionId, operator: Operator, right: RegionId)
 
-// Each region comes after its parts. So one pass places a point in all of them, with no recursion,
+// Each region comes after its parts. So one pass places a batch in all of them, with no recursion,
 // and a part that's used many times is only tested once.
 pub type Atlas { pub readonly regions: List<Region> }
   claim every id, region in @regions { has_parts_before(region, id) }
@@ -51,25 +53,37 @@ pub spec fn is_in_region(point: FinePoint, regions: [Region], id: Int) -> Bool {
   }
 }
 
-table combine(in_left: Bool, operator: Operator, in_right: Bool) -> Bool {
-  true | :union     | _     => true
-  _    | :union     | true  => true
-  true | :intersect | true  => true
-  true | :minus     | false => true
-  _    | _          | _     => false
+fn select_in_circle(batch: Batch, circle: Circle) -> Subset {
+  claim every slot, point in batch.points { result.has(slot) == is_in_circle(point, circle) } by {
+    circle_is_within_bounds(circle, point)
+  }
+
+  batch.select(Bounds.around_circle(circle), point => circle.contains(point))
 }
 
-// Says, for each region, whether the point is in it.
-pub fn Atlas.locate(self, point: FinePoint) -> List<Bool> {
-  claim result.size == @regions.size
-  claim every id, is_inside in result { is_inside == is_in_region(point, @regions, id) }
+fn select_in_polygon(batch: Batch, polygon: Polygon) -> Subset {
+  claim every slot, point in batch.points { result.has(slot) == is_in_polygon(point, polygon) } by {
+    polygon_is_within_bounds(polygon, point)
+  }
 
-  var inside = List<Bool>()
+  batch.select(polygon.bounds, point => polygon.contains(point))
+}
+
+// Says, for each region, which of the points are in it.
+pub fn Atlas.locate(self, batch: Batch) -> List<Subset> {
+  claim result.size == @regions.size
+  claim every id, found in result {
+    every slot, point in batch.points { found.has(slot) == is_in_region(point, @regions, id) }
+  }
+
+  var inside = List<Subset>()
   for region in @regions {
     inside.push(match region {
-      :circle(circle) => circle.contains(point)
-      :polygon(polygon) => polygon.contains(point)
-      :combined(left, operator, right) => combine(inside[left], operator, inside[right])
+      :circle(circle) => select_in_circle(batch, circle)
+      :polygon(polygon) => select_in_polygon(batch, polygon)
+      :combined(left, :union, right) => inside[left].union(inside[right])
+      :combined(left, :intersect, right) => inside[left].intersect(inside[right])
+      :combined(left, :minus, right) => inside[left].minus(inside[right])
     })
   }
 
@@ -84,25 +98,36 @@ pub spec fn is_on_boundary(point: FinePoint, shape: Region) -> Bool {
   }
 }
 
-pub proof fn shape_includes_its_boundary(atlas: Atlas, shape: RegionId, point: FinePoint) {
-  require shape < atlas.regions.size, is_on_boundary(point, atlas.regions[shape])
-  claim atlas.locate(point)[shape]
+pub proof fn shape_includes_its_boundary(atlas: Atlas, shape: RegionId, batch: Batch, slot: Slot) {
+  require shape < atlas.regions.size, slot < batch.points.size
+  require is_on_boundary(batch.points[slot], atlas.regions[shape])
+  claim atlas.locate(batch)[shape].has(slot)
 }
 
-pub proof fn subtracted_boundary_is_outside(atlas: Atlas, zone: RegionId, point: FinePoint) {
-  require zone < atlas.regions.size
+pub proof fn subtracted_boundary_is_outside(
+  atlas: Atlas,
+  zone: RegionId,
+  batch: Batch,
+  slot: Slot,
+) {
+  require zone < atlas.regions.size, slot < batch.points.size
   claim if atlas.regions[zone] is :combined(_, :minus, shape)
-      and is_on_boundary(point, atlas.regions[shape]) {
-    not atlas.locate(point)[zone]
+      and is_on_boundary(batch.points[slot], atlas.regions[shape]) {
+    not atlas.locate(batch)[zone].has(slot)
   }
 }
 
 // In `whole minus (hole minus shape)`, the shape's boundary isn't taken away.
-pub proof fn twice_subtracted_boundary_is_kept(atlas: Atlas, zone: RegionId, point: FinePoint) {
-  require zone < atlas.regions.size
+pub proof fn twice_subtracted_boundary_is_kept(
+  atlas: Atlas,
+  zone: RegionId,
+  batch: Batch,
+  slot: Slot,
+) {
+  require zone < atlas.regions.size, slot < batch.points.size
   claim if atlas.regions[zone] is :combined(whole, :minus, hole)
       and atlas.regions[hole] is :combined(_, :minus, shape)
-      and is_on_boundary(point, atlas.regions[shape]) {
-    atlas.locate(point)[zone] == atlas.locate(point)[whole]
+      and is_on_boundary(batch.points[slot], atlas.regions[shape]) {
+    atlas.locate(batch)[zone].has(slot) == atlas.locate(batch)[whole].has(slot)
   }
 }

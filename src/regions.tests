@@ -6,7 +6,8 @@ fn disk(x: Coordinate, radius: Radius) -> Region { :circle(Circle { center: at(x
 
 // Draws a region along the x axis, from 0 to 10.
 fn Atlas.picture(self, id: RegionId) -> Text {
-  List.filled_by(11, x => if @locate(at(Number(x), 0).fine())[id] { "#" } else { "." }).join("")
+  inside = @locate(Batch(List.filled_by(11, x => at(Number(x), 0).fine())))[id]
+  List.filled_by(11, x => if inside.has(x) { "#" } else { "." }).join("")
 }
 
 test "each operator treats the boundaries of its shapes as inside them" {

@@ -1,3 +1,4 @@
+import ./batches { Batch }
 import ./geometry { Number, Point }
 
 fn mistake(text: Str) -> Text {
@@ -16,7 +17,8 @@ fn picture(expression: Str) -> Text {
     """)
   List
     .filled_by(11, x => {
-      inside = script.atlas.locate(Point { x: Number(x), y: 0 }.fine())
+      inside =
+        script.atlas.locate(Batch([Point { x: Number(x), y: 0 }.fine()])).map(found => found.has(0))
       if inside[script.zones[0].region] { "#" } else { "." }
     })
     .join("")
@@ -179,7 +181,8 @@ test "each name means what it was defined as, even if that's another name" (choi
   script = parse(source)
   expect script.zones.map(zone => zone.name) == like_names
   for x in 0..like_names.size {
-    inside = script.atlas.locate(Point { x: Number(x), y: 0 }.fine())
+    inside =
+      script.atlas.locate(Batch([Point { x: Number(x), y: 0 }.fine()])).map(found => found.has(0))
     expect script.zones.map(zone => inside[zone.region]) == spots.map(spot => spot == x)
   }
 }

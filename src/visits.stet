@@ -1,4 +1,5 @@
 // Turns a track into visits.
+import ./batches { Batch, Subset, batch_size }
 import ./regions { is_in_region }
 import ./script { Script }
 import ./tracks { Fix, Track }
@@ -65,26 +66,54 @@ pub spec fn visits_among(fixes: [Fix], inside: [Bool], max_gap: Duration, count:
   }
 }
 
-// `inside` says, for each fix, whether it's in the zone.
-fn group_into_visits(fixes: [Fix], inside: [Bool], max_gap: Duration) -> List<Visit> {
-  require inside.size == fixes.size
-  claim are_the_visits(result, fixes, inside, max_gap, fixes.size)
-  claim result == visits_among(fixes, inside, max_gap, fixes.size)
+// Goes on from the first `start` fixes to the first `end`. Of those between, `found` are in the
+// zone.
+fn extend_visits(
+  edit visits: List<Visit>,
+  fixes: [Fix],
+  max_gap: Duration,
+  start: Size,
+  end: Size,
+  found: Subset,
+  inside: ProofOnly<List<Bool>>,
+) {
+  require start <= end <= fixes.size, end - start <= batch_size
+  proved require inside.size == fixes.size
+  proved require every at in start..end { inside[at] == found.has(at - start) }
+  proved require visits == visits_among(fixes, inside, max_gap, start)
+  claim visits == visits_among(fixes, inside, max_gap, end)
 
-  var visits = List<Visit>()
-  for at, fix in fixes {
-    // These are the visits so far, so if the previous fix is inside, it's the last visit's end.
-    invariant are_the_visits(visits, fixes, inside, max_gap, at)
+  if found.is_empty() {
+    proof absence_adds_no_visit(fixes, inside, max_gap, start, end)
+    return
+  }
 
-    if not inside[at] { continue }
-    if at > 0 and inside[at - 1] and fix.time - fixes[at - 1].time <= max_gap {
+  for at in start..end {
+    invariant visits == visits_among(fixes, inside, max_gap, at)
+
+    if not found.has(at - start) { continue }
+    if visits.last()?.last == at - 1 and fixes[at].time - fixes[at - 1].time <= max_gap {
       visits[visits.size - 1].last = at
     } else {
       visits.push(Visit { first: at, last: at })
     }
   }
+}
 
-  visits
+proof fn absence_adds_no_visit(
+  fixes: [Fix],
+  inside: [Bool],
+  max_gap: Duration,
+  start: Int,
+  end: Int,
+) {
+  require 0 <= start <= end <= inside.size, every at in start..end { not inside[at] }
+  decreases end
+  claim visits_among(fixes, inside, max_gap, end) == visits_among(fixes, inside, max_gap, start)
+
+  if start < end {
+    absence_adds_no_visit(fixes, inside, max_gap, start, end - 1)
+  }
 }
 
 // For each fix of a track, whether it's in one of the script's zones.
@@ -92,17 +121,8 @@ pub spec fn presence(script: Script, zone: Int, track: Track) -> [Bool] {
   track.fixes.map(fix => is_in_region(fix.point, script.atlas.regions, script.zones[zone].region))
 }
 
-fn presence_by_zone(script: Script, track: Track) -> List<List<Bool>> {
-  claim result.size == script.zones.size
-  claim every zone, inside in result { inside == presence(script, zone, track) }
-
-  var by_zone = List.filled(script.zones.size, List<Bool>())
-  for fix in track.fixes {
-    in_region = script.atlas.locate(fix.point)
-    for index, zone in script.zones { by_zone[index].push(in_region[zone.region]) }
-  }
-
-  by_zone
+spec fn visits_so_far(script: Script, zone: Int, track: Track, count: Int) -> [Visit] {
+  visits_among(track.fixes, presence(script, zone, track), script.max_gap, count)
 }
 
 pub spec fn visits_to(script: Script, zone: Int, track: Track) -> [Visit] {
@@ -124,8 +144,36 @@ pub fn visits_by_zone(script: Script, track: Track) -> List<List<Visit>> {
 
   claim every zone, visits in result { visits == visits_to(script, zone, track) }
 
-  presence_by_zone(script, track)
-    .map(inside => group_into_visits(track.fixes, inside, script.max_gap))
+  var by_zone = List.filled(script.zones.size, List<Visit>()), start = 0
+  while start < track.fixes.size {
+    invariant 0 <= start <= track.fixes.size and by_zone.size == script.zones.size
+    invariant every zone, visits in by_zone { visits == visits_so_far(script, zone, track, start) }
+
+    end = min(start + batch_size, track.fixes.size)
+    in_region = script.atlas.locate(Batch(track.fixes[start..end].map(fix => fix.point)))
+    for zone in 0..script.zones.size {
+      invariant by_zone.size == script.zones.size
+      invariant every other, visits in by_zone {
+        visits == visits_so_far(script, other, track, if other < zone { end } else { start })
+      }
+
+      found = in_region[script.zones[zone].region]
+      spec inside = presence(script, zone, track)
+      extend_visits(
+        edit by_zone[zone],
+        track.fixes,
+        script.max_gap,
+        start,
+        end,
+        found,
+        proof_only(inside),
+      )
+    }
+
+    start = end
+  }
+
+  by_zone
 }
 
 // The time from the fix before `at` to the fix at `at`, during which the animal crossed a boundary.

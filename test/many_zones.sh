@@ -69,4 +69,4 @@ check "zones of several shapes" 20
 # These fixes jump all over the square.
 inside=$(wander 10000)
 shapes polygon 'zone z%d ='
-check "scattered fixes" 60
+check "scattered fixes" 100
