@@ -146,17 +146,11 @@ pub fn visits_by_zone(script: Script, track: Track) -> List<List<Visit>> {
 
   var by_zone = List.filled(script.zones.size, List<Visit>()), start = 0
   while start < track.fixes.size {
-    invariant 0 <= start <= track.fixes.size and by_zone.size == script.zones.size
     invariant every zone, visits in by_zone { visits == visits_so_far(script, zone, track, start) }
 
     end = min(start + batch_size, track.fixes.size)
     in_region = script.atlas.locate(Batch(track.fixes[start..end].map(fix => fix.point)))
     for zone in 0..script.zones.size {
-      invariant by_zone.size == script.zones.size
-      invariant every other, visits in by_zone {
-        visits == visits_so_far(script, other, track, if other < zone { end } else { start })
-      }
-
       found = in_region[script.zones[zone].region]
       spec inside = presence(script, zone, track)
       extend_visits(
