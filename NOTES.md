@@ -1,12 +1,6 @@
 # Notes
 
 ## Open questions about the spec
-- **Should an estimate take in any of a silence that's longer than `max_gap`?** The ticket for
-  `--estimate` adds half the time to the fix on each side of a visit, and makes no exception for an
-  outage. But rule 6 and SPEC.md say that an outage never counts as time in a zone, and a collar
-  that died for a month would add two weeks to a visit. So we keep rule 6, and add nothing on that
-  side, as where there's no fix at all. That holds whether the fix beyond the silence is inside the
-  zone or outside it.
 - **Should a leap second be refused?** Our times have no place for `23:59:60`. Taking it for the next
   second would print another time than was written, and could put two fixes out of order. So we keep
   rule 14, and refuse it. Durations don't count leap seconds.

@@ -171,10 +171,13 @@ failed fixes. Both of its numbers include repeated rows.
 
 ### Speed
 
-Five million fixes against a smooth polygon of 10,000 corners take about 7 seconds and 250 MB, or 10
-seconds as an export with 20 decimal places. Each fix is tried against every shape, so a million
-fixes against 2,000 small polygons, or one very jagged one, take about 40 seconds. Checking an
-outline takes a second for 200,000 corners, and 25 for a million.
+Five million fixes take 2 to 4 seconds and 300 to 400 MB, against 2,000 small zones, their union, or a
+smooth polygon of 20,000 corners, whichever way it runs. Memory grows with the fixes and the visits,
+and not with the fixes times the zones.
+
+Two things are slower. If each fix is far from the animal's last, a million take 5 seconds against
+those 2,000 zones. Against a polygon of 5,000 long spikes, a million take 8. Checking a smooth outline
+takes a second for 200,000 corners, and 25 for a million.
 
 ## What's proved, and what's tested
 
@@ -201,6 +204,7 @@ tested throughout:
 - Whether a point of up to 20 decimal places is in a circle or a polygon is worked out with no
   rounding or overflow, and a point on the boundary is inside. Off the boundary, a polygon follows
   the even-odd rule.
+- Skipping the shapes and edges that are far from a fix never changes whether it's in a zone.
 - Union, intersection and subtraction have their exact meaning at any depth. A point on the edge of a
   subtracted shape is outside the result. That each zone is put together as your script says, from
   the right shapes and operators in the right order, is only tested.
@@ -208,7 +212,8 @@ tested throughout:
 **The fixes**
 
 These start from the rows of cells that Stet's CSV reader gives. That every line of the file gets to
-it, that it splits them rightly, and that the spaces around a cell are dropped are only tested.
+it, that it splits them rightly, and that the spaces around a cell are dropped are only tested. It's
+also only tested that bytes that aren't UTF-8 stop the run in just the four columns that are used.
 - A row's animal, time and position come from the columns that have the names asked for, each of which
   is in the header just once. How names match is only tested.
 - Every row after the header that isn't blank is used, is counted as failed, or stops the run. Telling
@@ -217,6 +222,7 @@ it, that it splits them rightly, and that the spaces around a cell are dropped a
   - It has as many cells as the header.
   - It isn't refused for stray quotes, which a row of one line never is. Counting the commas on each
     line, and that this stops a fix from being lost, are only tested.
+  - Its animal, time, `x` and `y` are UTF-8.
   - Its animal and time can be read. Which names are allowed is only tested.
   - Both coordinates can be read, or it's a failed fix and those are being skipped.
 - A coordinate is used exactly as it's written, or is refused. That's proved for up to 9 decimal
@@ -255,3 +261,5 @@ the map, and unsorted fixes from a microsecond to months apart, in several offse
 also writes its fixes as an export, with other headings, shortened times, failed fixes and blank rows,
 which has to give the same report. Another test checks the even-odd rule against the angle that an
 outline turns through, and `test/large.sh` runs a million fixes, both plain and as an export.
+Speed and memory are only tested: `test/many_zones.sh` and `test/river.sh` compare the times of several
+layouts, and a test in `src/visits.tests` limits the memory.
