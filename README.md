@@ -105,17 +105,21 @@ A polygon that crosses or touches itself is rejected before any fixes are read:
     elk-7,2026-05-01 09:00:00+02:00,40.25,180
 
 This is CSV in UTF-8. The header names those four columns, in any order, and others are ignored. The
-rows can be in any order too, and a blank one, such as `,,,`, is ignored. A time may leave out its
-seconds. It has to end in `Z` or its offset from UTC, unless you give `--offset`. It has up to 6
-decimal places, not counting zeros at the end. A finer time or a leap second is refused, even in a
-failed fix, and never rounded.
+rows can be in any order too. A row whose cells are all empty or only spaces, such as `,,,`, is blank,
+and is ignored, even before the header or over several lines. An exact repeat of a fix counts once, but
+two positions of an animal at one instant stop the run if they differ at all.
+
+A time may leave out its seconds. It has to end in `Z` or its offset from UTC, unless you give
+`--offset`. It has up to 6 decimal places, not counting zeros at the end. A finer time or a leap second
+is refused, even in a failed fix, and never rounded.
 
 An ignored column and its heading may have bytes that aren't UTF-8, as in an export that was saved in
 Windows-1252. In an animal, a time, an `x` or a `y`, such bytes stop the run.
 
 Coordinates, here and in the script, are in any one flat unit, such as UTM meters. They run from
 minus a billion to a billion, with up to 20 decimal places in a fix and 9 in the script. A finer one
-is refused, and never rounded.
+is refused, and never rounded. Zeros at the end don't count. A number may have an exponent of up to
+three digits, as in `5e+05`.
 
 **Two mistakes get no message, so check for them yourself:**
 - A last row with no line ending is accepted. So a download that was cut off within its last number
