@@ -1,6 +1,5 @@
 import ./geometry { Number }
-
-fn at(x: Coordinate, y: Coordinate) -> Point { Point { x, y } }
+import ./points { at }
 
 test "an edge includes its ends and the points between, and not a billionth more" {
   edge = Edge { from: at(0.1, 0.1), to: at(0.7, 0.3) }

@@ -1,6 +1,4 @@
-import ./fine_syntax
-
-fn at(x: Coordinate, y: Coordinate) -> Point { Point { x, y } }
+import ./points { at, fine }
 
 test "a circle includes its boundary, and not a billionth more" {
   // In floating point, the first of these is outside.
@@ -11,11 +9,30 @@ test "a circle includes its boundary, and not a billionth more" {
   expect not circle.contains(at(499_999.599999999, 4_100_000.3).fine())
 }
 
+test "a circle includes its boundary, down to the twentieth place" {
+  circle = Circle { center: at(0, 0), radius: 5 }
+  (x, y) = (each("", "-"), each("", "-"))
+  expect circle.contains(fine("{x}4.05877983098283491328", "{y}2.91998395262832738304"))
+  expect circle.contains(fine("{x}4.05877983098283491327", "{y}2.91998395262832738304"))
+  expect not circle.contains(fine("{x}4.05877983098283491329", "{y}2.91998395262832738304"))
+
+  // This is outside by the square of the smallest step.
+  expect not circle.contains(fine("{x}5", "{y}1e-20"))
+  expect not Circle { center: at(0, 0), radius: 0 }.contains(fine("0", "{y}1e-20"))
+}
+
 test "a circle is exact at the limits of the map" {
   circle = Circle { center: at(-1_000_000_000, -1_000_000_000), radius: 1_000_000_000 }
   expect circle.contains(at(0, -1_000_000_000).fine())
   expect not circle.contains(at(0, -999_999_999.999999999).fine())
   expect not circle.contains(at(1_000_000_000, 1_000_000_000).fine())
+}
+
+test "the largest circle is exact to the twentieth place" {
+  circle = Circle { center: at(-1_000_000_000, -1_000_000_000), radius: 1_000_000_000 }
+  expect circle.contains(fine("-1e-20", "-999999999.99999999999999999999"))
+  expect not circle.contains(fine("0", "-999999999.99999999999999999999"))
+  expect not circle.contains(fine("999999999.99999999999999999999", "1e9"))
 }
 
 test "a circle with no radius is just its center" (center: Point, point: Point) {
@@ -72,30 +89,4 @@ test "a digit past the ninth place is refused, however far past it is" (
   text = coordinate.text() + "0".repeat(zeros) + each("1", "5", "9")
   expect parse_coordinate(text) is none
   expect parse_radius(text) is none
-}
-
-fn fine(x: Str, y: Str) -> FinePoint {
-  FinePoint {
-    x: fine_syntax.parse_coordinate(x) else panic("x is on the map"),
-    y: fine_syntax.parse_coordinate(y) else panic("y is on the map"),
-  }
-}
-
-test "a circle includes its boundary, down to the twentieth place" {
-  circle = Circle { center: at(0, 0), radius: 5 }
-  (x, y) = (each("", "-"), each("", "-"))
-  expect circle.contains(fine("{x}4.05877983098283491328", "{y}2.91998395262832738304"))
-  expect circle.contains(fine("{x}4.05877983098283491327", "{y}2.91998395262832738304"))
-  expect not circle.contains(fine("{x}4.05877983098283491329", "{y}2.91998395262832738304"))
-
-  // This is outside by the square of the smallest step.
-  expect not circle.contains(fine("{x}5", "{y}1e-20"))
-  expect not Circle { center: at(0, 0), radius: 0 }.contains(fine("0", "{y}1e-20"))
-}
-
-test "the largest circle is exact to the twentieth place" {
-  circle = Circle { center: at(-1_000_000_000, -1_000_000_000), radius: 1_000_000_000 }
-  expect circle.contains(fine("-1e-20", "-999999999.99999999999999999999"))
-  expect not circle.contains(fine("0", "-999999999.99999999999999999999"))
-  expect not circle.contains(fine("999999999.99999999999999999999", "1e9"))
 }

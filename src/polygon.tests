@@ -1,7 +1,5 @@
-import ./fine_syntax
-import ./geometry { Coordinate, Number }
-
-fn at(x: Coordinate, y: Coordinate) -> Point { Point { x, y } }
+import ./geometry { Number }
+import ./points { at, fine }
 
 fn through(corners: [(Int, Int)]) -> Polygon {
   Polygon(corners.map(((x, y)) => at(Number(x), Number(y))))
@@ -31,6 +29,28 @@ test "a polygon includes its boundary, and not a billionth more" {
   expect triangle.contains(each(at(0.7, 0.3), at(0.4, 0.2), at(0.4, 0.6), at(0.1, 0.5)).fine())
   expect not triangle.contains(
     each(at(0.4, 0.199999999), at(0.4, 0.600000001), at(0.099999999, 0.5)).fine()
+  )
+}
+
+test "a polygon includes its boundary, down to the twentieth place" {
+  triangle = through([(0, 0), (10, 0), (0, 10)])
+  expect triangle.contains(fine("2.00000000000000000001", "7.99999999999999999999"))
+  expect not triangle.contains(fine("2.00000000000000000001", "8"))
+  expect triangle.contains(each(fine("1e-20", "1e-20"), fine("9.99999999999999999999", "0")))
+  expect not triangle.contains(each(fine("-1e-20", "1"), fine("1", "-1e-20")))
+
+  // These are in line with an edge, but past its end.
+  expect not triangle.contains(fine("10.00000000000000000001", "0"))
+  expect not triangle.contains(fine("0", "10.00000000000000000001"))
+}
+
+test "an edge across the whole map is exact to the twentieth place" {
+  far = 1_000_000_000
+  half = through([(-far, -far), (far, -far), (far, far)])
+  expect half.contains(fine("999999999.99999999999999999998", "999999999.99999999999999999998"))
+  expect not half.contains(fine("999999999.99999999999999999998", "999999999.99999999999999999999"))
+  expect not half.contains(
+    fine("-999999999.99999999999999999999", "999999999.99999999999999999999")
   )
 }
 
@@ -139,33 +159,4 @@ test "a clash is found between edges that are far apart along the outline" {
   var corners = saw(100)
   corners[notch] = (0, notch)
   expect through(corners) fails Clash { first: notch - 1, second: 201 }
-}
-
-fn fine(x: Str, y: Str) -> FinePoint {
-  FinePoint {
-    x: fine_syntax.parse_coordinate(x) else panic("x is on the map"),
-    y: fine_syntax.parse_coordinate(y) else panic("y is on the map"),
-  }
-}
-
-test "a polygon includes its boundary, down to the twentieth place" {
-  triangle = through([(0, 0), (10, 0), (0, 10)])
-  expect triangle.contains(fine("2.00000000000000000001", "7.99999999999999999999"))
-  expect not triangle.contains(fine("2.00000000000000000001", "8"))
-  expect triangle.contains(each(fine("1e-20", "1e-20"), fine("9.99999999999999999999", "0")))
-  expect not triangle.contains(each(fine("-1e-20", "1"), fine("1", "-1e-20")))
-
-  // These are in line with an edge, but past its end.
-  expect not triangle.contains(fine("10.00000000000000000001", "0"))
-  expect not triangle.contains(fine("0", "10.00000000000000000001"))
-}
-
-test "an edge across the whole map is exact to the twentieth place" {
-  far = 1_000_000_000
-  half = through([(-far, -far), (far, -far), (far, far)])
-  expect half.contains(fine("999999999.99999999999999999998", "999999999.99999999999999999998"))
-  expect not half.contains(fine("999999999.99999999999999999998", "999999999.99999999999999999999"))
-  expect not half.contains(
-    fine("-999999999.99999999999999999999", "999999999.99999999999999999999")
-  )
 }

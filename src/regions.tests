@@ -1,6 +1,5 @@
-import ./geometry { Coordinate, Number, Point, Radius }
-
-fn at(x: Coordinate, y: Coordinate) -> Point { Point { x, y } }
+import ./geometry { Coordinate, Number, Radius }
+import ./points { at }
 
 fn disk(x: Coordinate, radius: Radius) -> Region { :circle(Circle { center: at(x, 0), radius }) }
 

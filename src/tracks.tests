@@ -1,7 +1,8 @@
-import ./geometry { Number, Point }
+import ./geometry { Number }
+import ./points { at }
 
 fn fix(minute: Int, x: Int, line: Int) -> Fix {
-  Fix { time: Moment.epoch() + minute * 1m, point: Point { x: Number(x), y: 0 }.fine(), line }
+  Fix { time: Moment.epoch() + minute * 1m, point: at(Number(x), 0).fine(), line }
 }
 
 test "fixes are put in order of time, and a repeat counts once" {

@@ -1,5 +1,6 @@
 import tasks
-import ./geometry { Number, Point }
+import ./geometry { Number }
+import ./points { at }
 
 fn near_and_far(max_gap: Str) -> Script {
   script.parse(
@@ -11,7 +12,7 @@ fn near_and_far(max_gap: Str) -> Script {
 fn track_of(fixes: [(Duration, Int)]) -> Track {
   Track("elk", fixes.map(((after, x)) => Fix {
     time: Moment.epoch() + after,
-    point: Point { x: Number(x), y: 0 }.fine(),
+    point: at(Number(x), 0).fine(),
     line: 0,
   }))
 }
