@@ -61,6 +61,17 @@ test "--csv gives durations in seconds, and names that are safe in a spreadsheet
   })
 }
 
+test "--csv marks a formula inside a name, as well as in front" with scenarios {
+  fixes = "animal,time,x,y\na;-b,2026-05-01T06:00:00Z,0,0\n=1+1,2026-05-01T06:00:00Z,0,0\n"
+  stdout = """
+    animal,zone,first,last,seconds,fixes
+    "'=1+1","den","2026-05-01T06:00:00Z","2026-05-01T06:00:00Z","0","1"
+    "a;'-b","den","2026-05-01T06:00:00Z","2026-05-01T06:00:00Z","0","1"
+
+    """
+  with_tool(() => { expect run_on_den(fixes) == CommandResult { stdout } })
+}
+
 test "visits from a microsecond to 10,000 years long are printed in full" with scenarios {
   input = """
     animal,time,x,y
@@ -175,6 +186,70 @@ test "a polygon that crosses itself is rejected before the fixes are opened" wit
   with_tool(() => {
     write_file("tie", "max_gap = 1h\nzone tie = polygon((0, 0), (9, 9),\n  (9, 0), (0, 9))")
     expect run_command("tie missing") == CommandResult { exit_code: 1, stderr }
+  })
+}
+
+test "a polygon that crosses itself is rejected even if no zone uses it" with scenarios {
+  with_tool(() => {
+    write_file("zones", two_hour_den + "shape unused = polygon((0, 0), (9, 9), (9, 0), (0, 9))\n")
+    run = run_command("--csv zones missing")
+    expect run.exit_code == 1 and run.stdout == "" and run.stderr.contains("crosses")
+  })
+}
+
+test "operators can't be mixed without parentheses" with scenarios {
+  with_tool(() => {
+    write_file("zones", two_hour_den + "zone odd = den minus den union den\n")
+    expect is_refused(run_command("--csv zones -", input: "animal,time,x,y\n"), 1, "parentheses")
+  })
+}
+
+test "the edge of a shape that's subtracted twice is inside" with scenarios {
+  zones = """
+    max_gap = 2h
+    shape meadow = polygon((-100, -100), (100, -100), (100, 100), (-100, 100))
+    shape den = circle((0, 0), 50)
+    shape lick = circle((0, 0), 5)
+    zone grazing = meadow minus (den minus lick)
+    """
+  input = """
+    animal,time,x,y
+    elk,2026-05-01T00:00:00Z,100,0
+    elk,2026-05-01T01:00:00Z,30,40
+    elk,2026-05-01T02:00:00Z,3,4
+    elk,2026-05-01T03:00:00Z,0,0
+    elk,2026-05-01T04:00:00Z,3,4.00000000000000000001
+    elk,2026-05-01T05:00:00Z,30,40.00000000000000000001
+    """
+  stdout = """
+    animal,zone,first,last,seconds,fixes
+    elk,grazing,2026-05-01T00:00:00Z,2026-05-01T00:00:00Z,0,1
+    elk,grazing,2026-05-01T02:00:00Z,2026-05-01T03:00:00Z,3600,2
+    elk,grazing,2026-05-01T05:00:00Z,2026-05-01T05:00:00Z,0,1
+
+    """
+  with_tool(() => {
+    write_file("zones", zones)
+    expect run_command("--csv zones -", input: input) == CommandResult { stdout }
+  })
+}
+
+test "two circles that touch have just that point in common" with scenarios {
+  input = """
+    animal,time,x,y
+    elk,2026-05-01T07:00:00Z,5,0
+    elk,2026-05-01T08:00:00Z,4,0
+    elk,2026-05-01T06:00:00Z,5,0
+    elk,2026-05-01T05:00:00Z,6,0
+    """
+  stdout = """
+    animal  zone  first                 last                  duration  fixes
+    elk     ford  2026-05-01T06:00:00Z  2026-05-01T07:00:00Z    1h0m0s      2
+
+    """
+  with_tool(() => {
+    write_file("zones", "max_gap = 2h\nzone ford = circle((0, 0), 5) intersect circle((10, 0), 5)")
+    expect run_command("zones -", input: input) == CommandResult { stdout }
   })
 }
 
@@ -560,6 +635,26 @@ test "an outage adds nothing to an estimate, even if it's full of failed fixes" 
   })
 }
 
+test "a collar that's a second late adds nothing on that side of an estimate" with scenarios {
+  fixes = """
+    animal,time,x,y
+    elk,2026-05-01T04:00:00Z,90,0
+    elk,2026-05-01T06:00:00Z,0,0
+    elk,2026-05-01T08:00:01Z,0,0
+    elk,2026-05-01T09:00:01Z,0,0
+    elk,2026-05-01T12:00:00Z,90,0
+    """
+  stdout = """
+    animal,zone,first,last,seconds,fixes,estimated_seconds
+    elk,den,2026-05-01T06:00:00Z,2026-05-01T06:00:00Z,0,1,3600
+    elk,den,2026-05-01T08:00:01Z,2026-05-01T09:00:01Z,3600,2,3600
+
+    """
+  with_tool(() => {
+    expect run_on_den(fixes, "--estimate") == CommandResult { stdout }
+  })
+}
+
 test "the example's estimates are as README.md shows them" with scenarios {
   stdout = """
     animal  zone      first                 last                  duration  fixes  estimate
@@ -611,6 +706,16 @@ test "ditto marks don't lose a fix, give one away or hide a mistyped time" with 
   })
 }
 
+test "a header that swallows a fix is refused" with scenarios {
+  fixes = """
+    animal,time,x,y,habitat,"
+    elk,2026-05-01T06:00:00Z,0,0,",snow
+    """
+  with_tool(() => {
+    expect is_refused(run_on_den(fixes), 1, "fixes:1: the header runs on")
+  })
+}
+
 test "a real note of several lines can have commas and a time" with scenarios {
   fixes = """
     animal,time,x,y,note
@@ -659,6 +764,11 @@ test "a time that's finer than a microsecond is refused, even in a failed fix" w
     expect is_refused(run_on_den(fine), 1, "fixes:2: {rule}")
     expect is_refused(run_on_den(failed, "--offset Z --skip-failed"), 1, "fixes:3: {rule}")
   })
+}
+
+test "a leap second is refused" with scenarios {
+  fixes = "animal,time,x,y\nelk,2016-12-31T23:59:60Z,0,0\n"
+  with_tool(() => { expect is_refused(run_on_den(fixes), 1, "leap") })
 }
 
 test "zeros at the end of a time don't count" with scenarios {
