@@ -4,36 +4,14 @@ import system
 import time
 import unicode
 import ./fine_syntax { written_units }
+import ./fix_file/format { Format, Headings, column_key }
+import ./fix_file/messages { BadLine, bad_cell, bad_csv, bad_time, describe_conflict }
+import ./fix_file/padding { is_blank, unpadded }
 import ./geometry { FineCoordinate, FinePoint }
 import ./script { is_line_end }
-import ./times { Offset }
+import ./times
 import ./tracks {
   Conflict, Fix, Sighting, Track, are_in_order, are_tracks_of, has_conflict, is_fix_of,
-}
-
-pub data BadLine { line: Int, message: Text }
-
-// What the columns that we need are called.
-pub data Headings { animal: Text = "animal", time: Text = "time", x: Text = "x", y: Text = "y" }
-
-fn Headings.keys(self) -> [Text; 4] {
-  [column_key(@animal), column_key(@time), column_key(@x), column_key(@y)]
-}
-
-pub fn Headings.are_filled_in(self) -> Bool { @keys().all(key => not key.is_empty()) }
-
-pub fn Headings.are_distinct(self) -> Bool {
-  keys = @keys()
-  every later in 0..keys.size {
-    every earlier in 0..later { keys[earlier] != keys[later] }
-  }
-}
-
-// How a file writes its fixes.
-pub data Format {
-  headings: Headings = Headings {},
-  offset: Offset? = none,      // This is for the times that have none of their own.
-  skips_failed: Bool = false,  // A row with no position is counted, and not refused.
 }
 
 // The position of each column that we need. A file may have others.
@@ -264,30 +242,6 @@ spec fn is_track_of(track: Track, fixes: [Fix]) -> Bool {
   }
 }
 
-fn bad_csv(rows: csv.LineReader, kind: csv.ErrorKind) -> BadLine {
-  BadLine { line: rows.error_line(), message: "{kind.message()}" }
-}
-
-fn describe_conflict(animal: Str, conflict: Conflict) -> BadLine {
-  Conflict { first, second } = conflict
-  message = "\"{animal}\" is at {second.point}, but line {first.line} has it at {first.point} at the same time"
-  BadLine { line: second.line, message }
-}
-
-// Spaces, even those of no width, such as the byte-order mark that joining two files leaves.
-fn is_padding(c: Char) -> Bool { c.is_space() or c is '\u{200b}' | '\u{2060}' | '\u{feff}' }
-
-inline fn unpadded(cell: Str) -> Str {
-  // Nearly every cell starts and ends with visible ASCII, and then there's nothing to decode.
-  if cell.size > 0 and cell[0] is '!'..='~' and cell[cell.size - 1] is '!'..='~' { return cell }
-  unicode.trim_where(cell, is_padding)
-}
-
-// Two names with the same key are the same column.
-fn column_key(name: Str) -> Text { unpadded(name).lower_ascii() }
-
-fn is_blank(cells: [Text]) -> Bool { cells.all(cell => unpadded(cell).is_empty()) }
-
 fn is_time(cell: Str) -> Bool { times.is_time(unpadded(cell)) }
 
 // Two stray quotes, such as ditto marks, make one row of all the lines from one to the other.
@@ -474,27 +428,4 @@ fn read_row(cells: [Text], columns: Columns, format: Format, line: Int) -> (Str,
 inline fn read_coordinate(cell: Str, column: Str, line: Int) -> FineCoordinate {
   fine_syntax.parse_coordinate(unpadded(cell))
     else fail bad_cell(line, column, cell, fine_syntax.coordinate_rule)
-}
-
-fn expected_time(cell: Str, format: Format) -> Str {
-  if times.is_time(cell) {
-    if times.is_too_fine(cell) { return "a time with at most 6 decimal places" }
-    if times.is_leap_second(cell) { return "a time that isn't a leap second" }
-  }
-
-  if format.offset is not none { return "a date and a time, such as 2026-05-01 06:30:00" }
-  "a time with its offset from UTC, such as 2026-05-01T06:30:00Z"
-}
-
-fn bad_time(line: Int, cell: Str, format: Format) -> BadLine {
-  var problem = bad_cell(line, format.headings.time, cell, expected_time(cell, format))
-  if format.offset is none and times.lacks_offset(cell) {
-    problem.message.add("; use --offset for times that have none")
-  }
-
-  problem
-}
-
-fn bad_cell(line: Int, column: Str, cell: Str, expected: Str) -> BadLine {
-  BadLine { line, message: "{column} should be {expected}, but is \"{cell}\"" }
 }

@@ -1,4 +1,5 @@
 import random
+import ./times { Offset }
 
 fn read_tracks(text: Str, format: Format = Format {}) -> List<Track> {
   var reader = Reader(format)

@@ -5,7 +5,9 @@ import cli
 import io
 import scan
 import system
-import ./fix_file { Format, Headings, Tally, are_tallies_of }
+import ./fix_file { Tally, are_tallies_of }
+import ./fix_file/format { Format, Headings }
+import ./fix_file/messages { BadLine }
 import ./report
 import ./script
 import ./times
@@ -151,7 +153,7 @@ fn main() -> u8 {
         io.print_error("geofence: {options.script.text()}:{e.line}:{e.column}: {e.message}")
         1
       }
-      fix_file.BadLine(e) => {
+      BadLine(e) => {
         message = "{options.fixes.text()}:{e.line}: {e.message}"
         io.report(1, "geofence: {system.unquoted_line(message)}")
       }

@@ -329,10 +329,10 @@ test "damaged input doesn't crash or hang the program" (
     zones = script.parse(source.utf8_lossy()) catch scan.ParseError(_) { return 0 }
     var reader = fix_file.Reader()
     for line in fixes.split('\n') {
-      reader.add_line(line) catch fix_file.BadLine(_) { return 0 }
+      reader.add_line(line) catch BadLine(_) { return 0 }
     }
 
-    tracks = reader.finish() catch fix_file.BadLine(_) { return 0 }
+    tracks = reader.finish() catch BadLine(_) { return 0 }
     report.as_table(report.rows(zones, tracks)).size
   })
 }
@@ -469,11 +469,11 @@ test "a damaged export doesn't crash the program" (position: u16, new_byte: u8?)
 
   var reader = fix_file.Reader(Format { headings, offset: "-07:00", skips_failed: true })
   for line in damaged(study_export, position, new_byte).split('\n') {
-    reader.add_line(line) catch fix_file.BadLine(_) { return }
+    reader.add_line(line) catch BadLine(_) { return }
   }
 
   expect reader.tallies().all(tally => 0 < tally.failed <= tally.rows)
-  _ = reader.finish() catch fix_file.BadLine(_) { return }
+  _ = reader.finish() catch BadLine(_) { return }
 }
 
 const den_script = "max_gap = 3h\nzone den = circle((0, 0), 50)\n"
