@@ -1,14 +1,12 @@
 // Reads a CSV file of fixes, a line at a time, into a track for each animal.
 import csv
 import system
-import time
-import unicode
 import ./fine_syntax { written_units }
 import ./fix_file/format { Format, Headings, column_key }
 import ./fix_file/messages { BadLine, bad_cell, bad_csv, bad_time, describe_conflict }
 import ./fix_file/padding { is_blank, unpadded }
+import ./fix_file/run_ons { header_runs_on, joins_whole_rows }
 import ./geometry { FineCoordinate, FinePoint }
-import ./script { is_line_end }
 import ./times
 import ./tracks {
   Conflict, Fix, Sighting, Track, are_in_order, are_tracks_of, has_conflict, is_fix_of,
@@ -242,58 +240,6 @@ spec fn is_track_of(track: Track, fixes: [Fix]) -> Bool {
   }
 }
 
-fn is_time(cell: Str) -> Bool { times.is_time(unpadded(cell)) }
-
-// Two stray quotes, such as ditto marks, make one row of all the lines from one to the other.
-// That's valid CSV, but unlike most notes of several lines, it has a whole row's commas on more
-// than one.
-fn joins_whole_rows(cells: [Text], cells_per_row: Size) -> Bool {
-  claim if result {
-    any cell in cells { cell.has('\n') }
-  }
-
-  if not cells.any(cell => cell.has('\n')) { return false }
-  row = cells.join(",")
-  row.split('\n').filter(line => line.count(",") >= cells_per_row - 1).size >= 2
-}
-
-// A header can gain cells from a row that it swallows, and then neither line has enough commas for
-// `joins_whole_rows`. So if its first line could be the whole header, this measures by that line.
-fn swallows_a_dated_row(header: [Text], columns: Columns) -> Bool {
-  open = header.find_where(cell => cell.has('\n')) else return false
-  if columns.used().any(at => at > open) { return false }
-  text = header.join(",")
-  text.split('\n').list()[1..].any(line => {
-    line.count(",") >= open and line.split(',').any(starts_with_a_date)
-  })
-}
-
-fn starts_with_a_date(cell: Str) -> Bool {
-  time.Date.parse(unpadded(cell).first_bytes("2026-05-01".size)) is not none
-}
-
-// A column may be named by a shortened time, but after a line ending, such a time is a fix's.
-fn runs_into_a_fix(header: [Text], columns: Columns) -> Bool {
-  if joins_whole_rows(header, columns.count) or swallows_a_dated_row(header, columns) {
-    return true
-  }
-
-  if header.any(cell => time.parse(unpadded(cell)) is not none) { return true }
-  first = header.find_where(cell => cell.chars.any(is_line_end)) else return false
-  header[first..].any(cell => is_time(last_row_in(unpadded(cell))))
-}
-
-// CSV doesn't know line endings such as U+2028, so one of them leaves the next row's first cell
-// joined to this one.
-fn last_row_in(cell: Str) -> Str {
-  var start = 0
-  for (at, c) in unicode.char_indices(cell) {
-    if c != '\n' and is_line_end(c) { start = at + c.utf8_size() }
-  }
-
-  cell[start..]
-}
-
 spec fn are_columns_of(columns: Columns, header: [Text], headings: Headings) -> Bool {
   columns.count == header.size
     and is_only_column(header, headings.animal, columns.animal)
@@ -319,7 +265,7 @@ fn read_header(cells: [Text], headings: Headings, line: Int) -> Columns {
     count: keys.size,
   }
 
-  if runs_into_a_fix(cells, columns) {
+  if header_runs_on(cells, columns.used()) {
     message = "the header runs on into a fix, so check its quotes and its line ending"
     fail BadLine { line, message }
   }

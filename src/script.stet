@@ -6,6 +6,7 @@
 import scan { Scanner }
 import time
 import unicode
+import ./line_ends { with_lf_endings }
 import ./regions { Atlas, Operator, RegionId }
 import ./shape_syntax { next_value, read_circle, read_polygon, read_value, token_start }
 
@@ -33,7 +34,8 @@ pub fn parse(text: Str) -> Script {
   // A polygon that's rejected stops the whole script.
   claim if succeeds { read_polygon never failed }
 
-  // Some editors begin a file with a byte-order mark.
+  // Some editors begin a file with a byte-order mark. The scanner ends a comment, and counts a
+  // line, only at an LF.
   source = with_lf_endings(text.trim_prefix("\u{feff}"))
   var parser = Parser { input: scan.new(source, scan.Comments { line: "#" }) }
   while parser.input.skip_to_token() is not none {
@@ -51,15 +53,6 @@ pub fn parse(text: Str) -> Script {
     "the script needs to say how long a collar may be silent, such as: max_gap = 2h"
   )
   Script { atlas: parser.atlas, zones: parser.zones, max_gap }
-}
-
-// The scanner ends a comment, and counts a line, only at an LF.
-fn with_lf_endings(text: Str) -> Text {
-  unicode.split_where(text.replace("\r\n", "\n"), is_line_end).join("\n")
-}
-
-pub fn is_line_end(c: Char) -> Bool {
-  c is '\n' | '\r' | '\u{b}' | '\u{c}' | '\u{85}' | '\u{2028}' | '\u{2029}'
 }
 
 // Letters and digits of any alphabet, with their accents, and underscores.
