@@ -1,22 +1,14 @@
 // Reads a CSV file of fixes, a line at a time, into a track for each animal.
 import csv
 import system
-import ./fine_syntax { written_units }
-import ./fix_file/format { Format, Headings, column_key }
-import ./fix_file/messages { BadLine, bad_cell, bad_csv, bad_time, describe_conflict }
+import ./fix_file/format { Format }
+import ./fix_file/header { Columns, are_columns_of, read_header }
+import ./fix_file/messages { BadLine, bad_csv, describe_conflict }
 import ./fix_file/padding { is_blank, unpadded }
-import ./fix_file/run_ons { header_runs_on, joins_whole_rows }
-import ./geometry { FineCoordinate, FinePoint }
-import ./times
+import ./fix_file/row { has_no_position, is_readable, read_row, says }
 import ./tracks {
   Conflict, Fix, Sighting, Track, are_in_order, are_tracks_of, has_conflict, is_fix_of,
 }
-
-// The position of each column that we need. A file may have others.
-data Columns { animal: Size, time: Size, x: Size, y: Size, count: Size }
-  where animal < count and time < count and x < count and y < count
-
-fn Columns.used(self) -> [Size; 4] { [@animal, @time, @x, @y] }
 
 pub type Reader {
   pub readonly format: Format,
@@ -238,140 +230,4 @@ spec fn is_track_of(track: Track, fixes: [Fix]) -> Bool {
   (every kept in track.fixes { fixes.has(kept) }) and every fix in fixes {
     any kept in track.fixes { kept.time == fix.time and kept.point == fix.point }
   }
-}
-
-spec fn are_columns_of(columns: Columns, header: [Text], headings: Headings) -> Bool {
-  columns.count == header.size
-    and is_only_column(header, headings.animal, columns.animal)
-    and is_only_column(header, headings.time, columns.time)
-    and is_only_column(header, headings.x, columns.x)
-    and is_only_column(header, headings.y, columns.y)
-}
-
-spec fn is_only_column(header: [Text], name: Str, position: Int) -> Bool {
-  0 <= position < header.size
-    and every at, cell in header { (column_key(cell) == column_key(name)) == (at == position) }
-}
-
-fn read_header(cells: [Text], headings: Headings, line: Int) -> Columns {
-  claim if succeeds { are_columns_of(result, cells, headings) }
-
-  keys = cells.map(cell => column_key(cell))
-  columns = Columns {
-    animal: find_column(keys, headings.animal, line),
-    time: find_column(keys, headings.time, line),
-    x: find_column(keys, headings.x, line),
-    y: find_column(keys, headings.y, line),
-    count: keys.size,
-  }
-
-  if header_runs_on(cells, columns.used()) {
-    message = "the header runs on into a fix, so check its quotes and its line ending"
-    fail BadLine { line, message }
-  }
-
-  columns
-}
-
-fn find_column(keys: [Text], name: Str, line: Int) -> Size {
-  claim if succeeds {
-    result < keys.size and every at, key in keys { (key == column_key(name)) == (at == result) }
-  }
-
-  wanted = column_key(name)
-  if keys.count(key => key == wanted) > 1 {
-    fail BadLine { line, message: "the header has more than one column called \"{name}\"" }
-  }
-
-  keys.find_where(key => key == wanted)
-    else fail BadLine { line, message: "the header has no column called \"{name}\"" }
-}
-
-spec fn says(cells: [Text], columns: Columns, format: Format, sighting: Sighting) -> Bool {
-  cells.size == columns.count
-    and unpadded(cells[columns.animal]) == sighting.animal
-    and times.parse(unpadded(cells[columns.time]), format.offset) == sighting.time
-    and written_units(unpadded(cells[columns.x])) == sighting.point.x.units()
-    and written_units(unpadded(cells[columns.y])) == sighting.point.y.units()
-}
-
-spec fn is_readable(cells: [Text], columns: Columns, format: Format) -> Bool {
-  cells.size == columns.count
-    and not joins_whole_rows(cells, columns.count)
-    and not uses_bad_bytes(cells, columns)
-    and is_name(unpadded(cells[columns.animal]))
-    and times.parse(unpadded(cells[columns.time]), format.offset) is not none
-    and if has_no_position(cells, columns) {
-      format.skips_failed
-    } else {
-      fine_syntax.parse_coordinate(unpadded(cells[columns.x])) is not none
-        and fine_syntax.parse_coordinate(unpadded(cells[columns.y])) is not none
-    }
-}
-
-spec fn has_no_position(cells: [Text], columns: Columns) -> Bool {
-  cells.size == columns.count
-    and unpadded(cells[columns.x]) is "" | "NA" | "Na" | "nA" | "na"
-    and unpadded(cells[columns.y]) is "" | "NA" | "Na" | "nA" | "na"
-}
-
-fn uses_bad_bytes(cells: [Text], columns: Columns) -> Bool {
-  require cells.size == columns.count
-
-  columns.used().any(at => system.has_escapes(cells[at]))
-}
-
-fn is_missing(text: Str) -> Bool { text.is_empty() or text.equals_no_case_ascii("NA") }
-
-fn is_name(text: Str) -> Bool {
-  not text.is_empty() and not text.chars.any(c => c.is_unsafe_to_print())
-}
-
-// Returns the row's animal and its fix, which is none if it failed.
-fn read_row(cells: [Text], columns: Columns, format: Format, line: Int) -> (Str, Fix?) {
-  claim succeeds == is_readable(cells, columns, format)
-  claim if succeeds {
-    (animal, found) = result
-    animal == unpadded(cells[columns.animal])
-      and (found is none) == has_no_position(cells, columns)
-      and if found is some(fix) {
-        says(cells, columns, format, Sighting { animal, time: fix.time, point: fix.point })
-          and fix.line == line
-      }
-  }
-
-  if joins_whole_rows(cells, columns.count) {
-    message = "a quoted cell runs on into another fix, so look for a stray quote"
-    fail BadLine { line, message }
-  }
-
-  if cells.size != columns.count {
-    fail BadLine {
-      line,
-      message: "expected {columns.count} cells, as in the header, but found {cells.size}",
-    }
-  }
-
-  if uses_bad_bytes(cells, columns) { fail BadLine { line, message: "the data isn't valid UTF-8" } }
-
-  animal = unpadded(cells[columns.animal])
-  if not is_name(animal) {
-    fail bad_cell(line, format.headings.animal, animal, "a name with no control characters")
-  }
-
-  time_text = unpadded(cells[columns.time])
-  moment = times.parse(time_text, format.offset) else fail bad_time(line, time_text, format)
-  if is_missing(unpadded(cells[columns.x])) and is_missing(unpadded(cells[columns.y])) {
-    if format.skips_failed { return (animal, none) }
-    fail BadLine { line, message: "this fix has no position; use --skip-failed to skip such rows" }
-  }
-
-  x = read_coordinate(cells[columns.x], format.headings.x, line)
-  y = read_coordinate(cells[columns.y], format.headings.y, line)
-  (animal, Fix { time: moment, point: FinePoint { x, y }, line })
-}
-
-inline fn read_coordinate(cell: Str, column: Str, line: Int) -> FineCoordinate {
-  fine_syntax.parse_coordinate(unpadded(cell))
-    else fail bad_cell(line, column, cell, fine_syntax.coordinate_rule)
 }

@@ -1,4 +1,7 @@
 import random
+import ./fine_syntax
+import ./fix_file/format { Headings }
+import ./geometry { FinePoint }
 import ./times { Offset }
 
 fn read_tracks(text: Str, format: Format = Format {}) -> List<Track> {
@@ -18,7 +21,7 @@ fn mistake(text: Str, format: Format = Format {}) -> Text {
   "no mistake"
 }
 
-const header = "animal,time,x,y\n"
+const usual_header = "animal,time,x,y\n"
 
 test "columns are found by name, and rows are sorted by animal and then by time" {
   file = """
@@ -37,32 +40,33 @@ test "columns are found by name, and rows are sorted by animal and then by time"
 }
 
 test "a file needs a header, but needn't have any fixes" {
-  expect summary(header).is_empty()
+  expect summary(usual_header).is_empty()
   expect mistake("") == "1: expected a header, such as: animal,time,x,y"
   expect mistake("elk,2026-05-01T07:00:00Z,1,2") == `1: the header has no column called "animal"`
   expect mistake("animal,time,x,y,X") == `1: the header has more than one column called "x"`
 }
 
 test "a row that can't be read exactly is refused, with its line" {
-  expect mistake(header + "elk,2026-05-01T07:00:00Z,1,5,2")
+  expect mistake(usual_header + "elk,2026-05-01T07:00:00Z,1,5,2")
     == "2: expected 4 cells, as in the header, but found 5"
-  expect mistake(header + "elk,2026-05-01T07:00:00Z,1")
+  expect mistake(usual_header + "elk,2026-05-01T07:00:00Z,1")
     == "2: expected 4 cells, as in the header, but found 3"
-  expect mistake(header + "elk,2026-05-01T07:00:00Z,,")
+  expect mistake(usual_header + "elk,2026-05-01T07:00:00Z,,")
     == "2: this fix has no position; use --skip-failed to skip such rows"
-  expect mistake(header + "elk,2026-05-01T07:00:00Z,,2")
+  expect mistake(usual_header + "elk,2026-05-01T07:00:00Z,,2")
     == "2: x should be {fine_syntax.coordinate_rule}, but is \"\""
-  expect mistake(header + "elk,2026-05-01T07:00:00Z,1,0.000000000000000000001")
+  expect mistake(usual_header + "elk,2026-05-01T07:00:00Z,1,0.000000000000000000001")
     .starts_with("2: y should be")
-  expect mistake(header + "elk,2026-05-01T07:00:00,1,2").starts_with("2: time should be")
-  expect mistake(header + "elk,2026-02-30T07:00:00Z,1,2").starts_with("2: time should be")
-  expect mistake(header + " ,2026-05-01T07:00:00Z,1,2").starts_with("2: animal should be")
-  expect mistake(header + "e\u{1b}lk,2026-05-01T07:00:00Z,1,2").starts_with("2: animal should be")
-  expect mistake(header + "\n\"elk,2026-05-01T07:00:00Z,1,2\nelk").starts_with("3: ")
+  expect mistake(usual_header + "elk,2026-05-01T07:00:00,1,2").starts_with("2: time should be")
+  expect mistake(usual_header + "elk,2026-02-30T07:00:00Z,1,2").starts_with("2: time should be")
+  expect mistake(usual_header + " ,2026-05-01T07:00:00Z,1,2").starts_with("2: animal should be")
+  expect mistake(usual_header + "e\u{1b}lk,2026-05-01T07:00:00Z,1,2")
+    .starts_with("2: animal should be")
+  expect mistake(usual_header + "\n\"elk,2026-05-01T07:00:00Z,1,2\nelk").starts_with("3: ")
 }
 
 test "two places at one time are refused, however the time is written" {
-  expect mistake(header + "elk,2026-05-01T07:00:00Z,1,2\nelk,2026-05-01T09:00:00+02:00,1,3")
+  expect mistake(usual_header + "elk,2026-05-01T07:00:00Z,1,2\nelk,2026-05-01T09:00:00+02:00,1,3")
     == `3: "elk" is at (1, 3), but line 2 has it at (1, 2) at the same time`
 }
 
@@ -83,7 +87,7 @@ test "a row is read exactly, wherever its columns are" (point: FinePoint, seed: 
 
 test "animals with like names keep their own tracks, in the order of their bytes" {
   names = ["elk-10", "élan", "elk", "Elk", "elk-9", "elk 9", " elk "]
-  var file: Text = header
+  var file: Text = usual_header
   for x, name in names { file.add("{name},2026-05-01T07:00:0{9 - x}Z,{x},0\n") }
   tracks = read_tracks(file)
   expect tracks.map(track => "{track.animal} {track.fixes.map(fix => fix.point)}") == [
@@ -106,11 +110,11 @@ test "two places at one time are refused in any order of the rows" (seed: u64) {
   ]
   var rng = random.new(seed)
   rng.shuffle(edit rows)
-  expect mistake(header + rows.join("\n")).ends_with("at the same time")
+  expect mistake(usual_header + rows.join("\n")).ends_with("at the same time")
 }
 
 test "a no-break space after a name doesn't make another animal" {
-  file = header + "elk,2026-05-01T06:00:00Z,0,0\nelk\u{a0},2026-05-01T06:10:00Z,50,0"
+  file = usual_header + "elk,2026-05-01T06:00:00Z,0,0\nelk\u{a0},2026-05-01T06:10:00Z,50,0"
   expect read_tracks(file).map(track => track.fixes.size) == [2]
 }
 
@@ -199,7 +203,7 @@ test "a blank row is ignored like an empty line, wherever it is and however many
 ) {
   quote = each("", `"`)
   blank = cells.map(cell => quote + cell.map(space => space.text).join("") + quote).join(",")
-  expect summary("{blank}\n{header}{blank}\nelk,2026-05-01T06:00:00Z,1,2\n{blank}")
+  expect summary("{blank}\n{usual_header}{blank}\nelk,2026-05-01T06:00:00Z,1,2\n{blank}")
     == ["elk 2026-05-01T06:00:00.000Z (1, 2) line 4"]
   expect mistake(blank) == "1: expected a header, such as: animal,time,x,y"
 }
@@ -212,7 +216,7 @@ test "a row with anything in any cell isn't blank" {
 }
 
 test "a blank row is still refused if it has spaces outside its quotes" {
-  expect mistake(header + `, "",,`).starts_with("2: ")
+  expect mistake(usual_header + `, "",,`).starts_with("2: ")
 }
 
 const renamed = Format { headings: Headings { animal: "Tag", time: " when", x: "y", y: "North" } }
@@ -232,21 +236,22 @@ test "a message calls a named column by its name" {
 
 test "a time that only lacks an offset is refused with a hint" {
   text = each("2026-05-01 06:00", "2026-05-01T06:00:00.5", "2016-12-31 16:59:60")
-  expect mistake(header + "elk,{text},1,2").ends_with("; use --offset for times that have none")
+  expect mistake(usual_header + "elk,{text},1,2")
+    .ends_with("; use --offset for times that have none")
   for wrong in ["2026-05-01", "2026-05-01 06:60", "2026-05-01T06:00:60Z"] {
-    expect mistake(header + "elk,{wrong},1,2").ends_with("but is \"{wrong}\"")
+    expect mistake(usual_header + "elk,{wrong},1,2").ends_with("but is \"{wrong}\"")
   }
 
-  expect mistake(header + "elk,2026-05-01,1,2", Format { offset: "Z" })
+  expect mistake(usual_header + "elk,2026-05-01,1,2", Format { offset: "Z" })
     == `2: time should be a date and a time, such as 2026-05-01 06:30:00, but is "2026-05-01"`
 }
 
 test "a time that would need rounding is refused with the reason" {
   format = each(Format {}, Format { offset: "Z" })
   ending = each("Z", "")
-  expect mistake(header + "elk,2026-05-01T06:00:00.1234567{ending},1,2", format)
+  expect mistake(usual_header + "elk,2026-05-01T06:00:00.1234567{ending},1,2", format)
     .starts_with("2: time should be a time with at most 6 decimal places, but is")
-  expect mistake(header + "elk,2016-12-31T23:59:60{ending},1,2", format)
+  expect mistake(usual_header + "elk,2016-12-31T23:59:60{ending},1,2", format)
     .starts_with("2: time should be a time that isn't a leap second, but is")
 }
 
@@ -290,7 +295,7 @@ const skipping = Format { skips_failed: true }
 
 test "a fix has failed if its x and y are each empty or NA, in any case" {
   position = each("", " ", "NA", "na", "\u{a0}nA ") + "," + each("", `""`, "Na", " NA")
-  file = header + "elk,2026-05-01T06:00:00Z,{position}\nelk,2026-05-01T06:00:00Z,1,2"
+  file = usual_header + "elk,2026-05-01T06:00:00Z,{position}\nelk,2026-05-01T06:00:00Z,1,2"
   expect summary(file, skipping) == ["elk 2026-05-01T06:00:00.000Z (1, 2) line 3"]
   expect mistake(file).starts_with("2: this fix has no position; use --skip-failed")
 }
@@ -306,7 +311,7 @@ test "a row that's wrong in any other way isn't skipped" {
     ("elk,2026-05-01 06:00,NA,NA", "2: time should be"),
     ("elk,2026-05-01T06:00:00Z,", "2: expected 4 cells"),
   ] {
-    expect mistake(header + row, skipping).starts_with(start)
+    expect mistake(usual_header + row, skipping).starts_with(start)
   }
 }
 
@@ -433,7 +438,7 @@ fn mistake_in_bytes(file: [u8]) -> Text {
 }
 
 test "a real replacement character isn't taken for a byte that's not UTF-8" {
-  expect read_tracks(header + "b\u{fffd}r,2026-05-01T06:00:00Z,1,2")[0].animal == "b\u{fffd}r"
+  expect read_tracks(usual_header + "b\u{fffd}r,2026-05-01T06:00:00Z,1,2")[0].animal == "b\u{fffd}r"
   format = Format { headings: Headings { y: "y\u{fffd}" } }
   expect all_that_is_read(concat(["animal,time,x,y", [u8(0xb0)]]), format) is none
 }
