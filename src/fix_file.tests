@@ -3,6 +3,7 @@ import ./fine_syntax
 import ./fix_file/format { Headings }
 import ./geometry { FinePoint }
 import ./times { Offset }
+import ./tracks { Fix }
 
 fn read_tracks(text: Str, format: Format = Format {}) -> List<Track> {
   var reader = Reader(format)

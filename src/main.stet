@@ -5,7 +5,8 @@ import cli
 import io
 import scan
 import system
-import ./fix_file { Tally, are_tallies_of }
+import ./fix_file
+import ./fix_file/failed_fixes { Tally, are_tallies_of }
 import ./fix_file/format { Format, Headings }
 import ./fix_file/messages { BadLine }
 import ./report
@@ -69,8 +70,8 @@ fn read_collars(file: cli.FileOrDash, format: Format) -> Collars {
   claim if succeeds {
     last fix_file.Reader.finish(finished) returned _
       and finished.format == format
-      and are_tracks_of(result.tracks, finished.sightings)
-      and are_tallies_of(result.tallies, finished.failures, finished.sightings)
+      and are_tracks_of(result.tracks, finished.real.sightings)
+      and are_tallies_of(result.tallies, finished.failed.animals, finished.real.sightings)
   }
 
   var reader = fix_file.Reader(format)
