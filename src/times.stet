@@ -45,32 +45,48 @@ const end_of_micros = "2026-05-01T06:30:00.000000".size
 const digits = ascii_set("0123456789")
 
 // `time.parse` would drop these places.
-pub fn is_too_fine(text: [u8]) -> Bool {
+fn is_too_fine(text: [u8]) -> Bool {
   if text.size <= end_of_micros or text[end_of_seconds] != '.' { return false }
   text.skip(end_of_micros, "0") < text.skip(end_of_seconds + 1, digits)
 }
 
 // `time.parse` would move this to the next second.
-pub fn is_leap_second(text: [u8]) -> Bool {
+fn is_leap_second(text: [u8]) -> Bool {
   text.size > end_of_minutes and text[end_of_minutes..].starts_with(":60")
 }
 
+pub type Flaw = too_fine | leap_second | unreadable
+
+// Why a time was refused. One that would need rounding may need an offset too.
+pub data BadTime { flaw: Flaw, needs_offset: Bool }
+
 // `offset` is for a time that has none of its own.
-pub inline fn parse(text: Str, offset: Offset?) -> Moment? {
+pub inline fn parse(text: Str, offset: Offset?) -> Moment {
   // A time that's written in full means what it says, whatever the offset.
-  claim if time.parse(text) is some(moment) and needs_no_rounding(text) { result == moment }
-
-  // No time is rounded.
-  claim if result is not none { needs_no_rounding(text) }
-
-  // Nothing is ever added to a time but zero seconds and the given offset.
-  claim if result is some(moment) {
-    is_completed_as(text, "", moment)
-      or (offset is some(given) and is_completed_as(text, given, moment))
+  claim if time.parse(text) is some(moment) and needs_no_rounding(text) {
+    succeeds and result == moment
   }
 
-  if is_too_fine(text) or is_leap_second(text) { return none }
-  time.parse(text) else parse_shortened(text, offset)
+  // No time is rounded.
+  claim if succeeds { needs_no_rounding(text) }
+
+  // Nothing is ever added to a time but zero seconds and the given offset.
+  claim if succeeds {
+    is_completed_as(text, "", result)
+      or (offset is some(given) and is_completed_as(text, given, result))
+  }
+
+  if is_too_fine(text) { fail refusal(text, offset, :too_fine) }
+  if is_leap_second(text) { fail refusal(text, offset, :leap_second) }
+  time.parse(text) else parse_shortened(text, offset) else fail refusal(text, offset, :unreadable)
+}
+
+// The tests for rounding only look at a few bytes, so they can also pick out what's no time at all.
+fn refusal(text: Str, offset: Offset?, flaw: Flaw) -> BadTime {
+  BadTime {
+    flaw: if is_time(text) { flaw } else { :unreadable },
+    needs_offset: offset is none and lacks_offset(text),
+  }
 }
 
 fn parse_shortened(text: Str, offset: Offset?) -> Moment? {
@@ -81,7 +97,7 @@ fn parse_shortened(text: Str, offset: Offset?) -> Moment? {
 }
 
 // Whether this has the form of a time with no offset of its own.
-pub fn lacks_offset(text: Str) -> Bool {
+fn lacks_offset(text: Str) -> Bool {
   var full = with_seconds(text)
 
   // Which minute can have a leap second depends on the offset, so here any of them can.

@@ -1,5 +1,5 @@
 fn in_utc(text: Str, offset: Offset?) -> Text {
-  moment = parse(text, offset) else return "refused"
+  moment = parse(text, offset) catch BadTime(_) { return "refused" }
   time.Timestamp.of(moment).text()
 }
 
@@ -51,6 +51,23 @@ test "nothing but the seconds and the offset can be left out" {
   expect in_utc(text, none) == "refused"
   expect in_utc(text, "Z") == "refused"
   expect in_utc(text, "-07:00") == "refused"
+}
+
+test "a time is refused with the reason" {
+  for (text, flaw, lacks_one) in [
+    ("2026-05-01T06:30:00.0000001Z", Flaw.too_fine, false),
+    ("2026-05-01T06:30:00.0000001", Flaw.too_fine, true),
+    ("2016-12-31T23:59:60.0000001Z", Flaw.too_fine, false),
+    ("2016-12-31T23:59:60Z", Flaw.leap_second, false),
+    ("2016-12-31 16:59:60", Flaw.leap_second, true),
+    ("2026-05-01T06:30:60Z", Flaw.unreadable, false),
+    ("2026-02-30T06:30:00.0000001Z", Flaw.unreadable, false),
+  ] {
+    expect parse(text, none) fails refused and refused == BadTime { flaw, needs_offset: lacks_one }
+    expect parse(text, "Z") fails refused and refused == BadTime { flaw, needs_offset: false }
+  }
+
+  expect parse("2026-05-01 06:30", none) fails BadTime { flaw: :unreadable, needs_offset: true }
 }
 
 test "an offset is spelled as a time's own is, and holds nothing else" {

@@ -13,7 +13,8 @@ import ./run_ons { joins_whole_rows }
 pub spec fn says(cells: [Text], columns: Columns, format: Format, sighting: Sighting) -> Bool {
   cells.size == columns.count
     and unpadded(cells[columns.animal]) == sighting.animal
-    and times.parse(unpadded(cells[columns.time]), format.offset) == sighting.time
+    and times.parse(unpadded(cells[columns.time]), format.offset) returns moment
+    and moment == sighting.time
     and written_units(unpadded(cells[columns.x])) == sighting.point.x.units()
     and written_units(unpadded(cells[columns.y])) == sighting.point.y.units()
 }
@@ -23,7 +24,7 @@ pub spec fn is_readable(cells: [Text], columns: Columns, format: Format) -> Bool
     and not joins_whole_rows(cells, columns.count)
     and not uses_bad_bytes(cells, columns)
     and is_name(unpadded(cells[columns.animal]))
-    and times.parse(unpadded(cells[columns.time]), format.offset) is not none
+    and times.parse(unpadded(cells[columns.time]), format.offset) succeeds
     and if has_no_position(cells, columns) {
       format.skips_failed
     } else {
@@ -71,7 +72,10 @@ pub fn read_row(cells: [Text], columns: Columns, format: Format, line: Int) -> (
   }
 
   time_text = unpadded(cells[columns.time])
-  moment = times.parse(time_text, format.offset) else fail bad_time(line, time_text, format)
+  moment = times.parse(time_text, format.offset) catch reason {
+    fail bad_time(line, time_text, format, reason)
+  }
+
   if is_missing(unpadded(cells[columns.x])) and is_missing(unpadded(cells[columns.y])) {
     if format.skips_failed { return (animal, none) }
     fail BadLine { line, message: "this fix has no position; use --skip-failed to skip such rows" }
