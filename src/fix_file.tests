@@ -2,27 +2,8 @@ import random
 import ./fine_syntax
 import ./fix_file/format { Headings }
 import ./geometry { FinePoint }
+import ./reading { all_that_is_read, mistake, read_tracks, skipping, summary, usual_header }
 import ./times { Offset }
-import ./tracks { Fix }
-
-fn read_tracks(text: Str, format: Format = Format {}) -> List<Track> {
-  var reader = Reader(format)
-  for line in text.lines() { reader.add_line(line) }
-  reader.finish()
-}
-
-fn summary(text: Str, format: Format = Format {}) -> List<Text> {
-  read_tracks(text, format).flat_map(
-    track => track.fixes.map(fix => "{track.animal} {fix.time} {fix.point} line {fix.line}")
-  )
-}
-
-fn mistake(text: Str, format: Format = Format {}) -> Text {
-  _ = read_tracks(text, format) catch BadLine(e) { return "{e.line}: {e.message}" }
-  "no mistake"
-}
-
-const usual_header = "animal,time,x,y\n"
 
 test "columns are found by name, and rows are sorted by animal and then by time" {
   file = """
@@ -292,8 +273,6 @@ test "a header that never ends is refused when the time is the first column" {
     .starts_with("1: the header runs on")
 }
 
-const skipping = Format { skips_failed: true }
-
 test "a fix has failed if its x and y are each empty or NA, in any case" {
   position = each("", " ", "NA", "na", "\u{a0}nA ") + "," + each("", `""`, "Na", " NA")
   file = usual_header + "elk,2026-05-01T06:00:00Z,{position}\nelk,2026-05-01T06:00:00Z,1,2"
@@ -354,18 +333,6 @@ test "if each line is a whole row, ditto marks change nothing or the file is ref
   }
 }
 
-// The fixes and the counts of failed ones, or none if the file is refused.
-fn all_that_is_read(file: [u8], format: Format) -> (List<(Text, List<Fix>)>, List<Tally>)? {
-  var reader = Reader(format)
-  for line in file.split('\n') {
-    reader.add_line(line) catch BadLine(_) { return none }
-  }
-
-  tallies = reader.tallies()
-  tracks = reader.finish() catch BadLine(_) { return none }
-  (tracks.map(track => (track.animal, track.fixes)), tallies)
-}
-
 test "a real note is refused just if two of its row's lines have a whole row's commas" {
   commas = [each(0..=4), each(0, 3, 4), each(0..=4)]
   note = `"` + commas.map(count => "a" + ",".repeat(count)).join("\n") + `"`
@@ -397,45 +364,52 @@ test "a header can't swallow a fix by gaining cells from it" {
 
 type HighByte = u8 where it >= 0x80
 
-// A file of one fix, whose note is the column before x. `change` rewrites the cell at `at`.
-fn with_cell_changed(at: Size, position: Str, change: fn([u8]) -> List<u8>) -> List<u8> {
+// The cells of a file with one fix, whose note is the column before x.
+type Cell =
+  | animal_heading
+  | time_heading
+  | note_heading
+  | x_heading
+  | y_heading
+  | animal
+  | time
+  | note
+  | x
+  | y
+
+// That file, with the fix at `position`, after `change` has rewritten one cell.
+fn with_cell_changed(changed: Cell, position: Str, change: fn([u8]) -> List<u8>) -> List<u8> {
   text = "animal,time,note,x,y,elk,2026-05-01T06:00:00Z,seen,{position}"
   var cells = text.split(',').map(cell => copy cell.bytes)
-  cells[at] = change(cells[at])
-  concat([cells[..5].join(","), "\n", cells[5..].join(",")])
+  cells[Int(changed)] = change(cells[Int(changed)])
+  concat([cells[..Int(Cell.animal)].join(","), "\n", cells[Int(Cell.animal)..].join(",")])
 }
 
 test "any bytes in an ignored column or its heading change nothing" (bytes: List<HighByte>) {
-  (at, position) = (each(2, 7), each("1,2", "NA,"))
+  (ignored, position) = (each(Cell.note_heading, Cell.note), each("1,2", "NA,"))
   (start, end) = each(("", ""), (`"`, `"`), ("\"a,\n", "\""))
-  plain = all_that_is_read(with_cell_changed(at, position, _ => concat([start, end])), skipping)
-  changed = with_cell_changed(at, position, _ => concat([start, bytes, end]))
-  expect plain is not none and all_that_is_read(changed, skipping) == plain
+  plain = with_cell_changed(ignored, position, _ => concat([start, end]))
+  changed = with_cell_changed(ignored, position, _ => concat([start, bytes, end]))
+  expect all_that_is_read(plain, skipping) is not none
+  expect all_that_is_read(changed, skipping) == all_that_is_read(plain, skipping)
 }
 
 test "a byte that isn't UTF-8 stops the run in each cell that's used, and is never a space" {
-  (at, position) = (each(5, 6, 8, 9), each("1,2", "NA,"))
+  (used, position) = (each(Cell.animal, Cell.time, Cell.x, Cell.y), each("1,2", "NA,"))
   for code in 0x80..=0xff {
     byte = [u8(code)]
     for file in [
-      with_cell_changed(at, position, cell => concat([byte, cell])),
-      with_cell_changed(at, position, cell => concat([cell, byte])),
+      with_cell_changed(used, position, cell => concat([byte, cell])),
+      with_cell_changed(used, position, cell => concat([cell, byte])),
     ] {
-      expect mistake_in_bytes(file) == "2: the data isn't valid UTF-8"
+      expect mistake(file, skipping) == "2: the data isn't valid UTF-8"
     }
 
-    expect mistake_in_bytes(concat(["animal,time,x,y,note\n,,,,", byte])).starts_with("2: ")
-    expect mistake_in_bytes(concat(["animal,time,x,y", byte])).starts_with("1: ")
+    expect mistake(concat(["animal,time,x,y,note\n,,,,", byte]), skipping)
+      .starts_with("2: animal should be")
+    expect mistake(concat(["animal,time,x,y", byte]), skipping)
+      == `1: the header has no column called "y"`
   }
-}
-
-fn mistake_in_bytes(file: [u8]) -> Text {
-  var reader = Reader(skipping)
-  for line in file.split('\n') {
-    reader.add_line(line) catch BadLine(e) { return "{e.line}: {e.message}" }
-  }
-
-  "no mistake"
 }
 
 test "a real replacement character isn't taken for a byte that's not UTF-8" {

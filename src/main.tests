@@ -3,6 +3,7 @@ import csv
 import tasks
 import server/scenarios { CommandResult, run_command, start_command, write_file }
 import ./model { Export, Survey }
+import ./reading { read_tracks, reader_after }
 
 const example_script: [u8] = embed "../examples/meadow.zones"
 const example_fixes: [u8] = embed "../examples/fixes.csv"
@@ -327,12 +328,7 @@ test "damaged input doesn't crash or hang the program" (
   fixes = if in_script { copy example_fixes } else { damaged(example_fixes, position, new_byte) }
   _ = tasks.isolated(limits: tasks.Limits { cpu: :total(1s), memory: 1 << 28 }, () => {
     zones = script.parse(source.utf8_lossy()) catch scan.ParseError(_) { return 0 }
-    var reader = fix_file.Reader()
-    for line in fixes.split('\n') {
-      reader.add_line(line) catch BadLine(_) { return 0 }
-    }
-
-    tracks = reader.finish() catch BadLine(_) { return 0 }
+    tracks = read_tracks(fixes) catch BadLine(_) { return 0 }
     report.as_table(report.rows(zones, tracks)).size
   })
 }
@@ -467,11 +463,9 @@ test "a damaged export doesn't crash the program" (position: u16, new_byte: u8?)
     y: "utm-northing",
   }
 
-  var reader = fix_file.Reader(Format { headings, offset: "-07:00", skips_failed: true })
-  for line in damaged(study_export, position, new_byte).split('\n') {
-    reader.add_line(line) catch BadLine(_) { return }
-  }
-
+  format = Format { headings, offset: "-07:00", skips_failed: true }
+  file = damaged(study_export, position, new_byte)
+  reader = reader_after(file, format) catch BadLine(_) { return }
   expect reader.tallies().all(tally => 0 < tally.failed <= tally.rows)
   _ = reader.finish() catch BadLine(_) { return }
 }
