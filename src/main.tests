@@ -18,6 +18,17 @@ fn with_tool(scene: fn()) {
   })
 }
 
+fn den_script(max_gap: Str = "2h") -> Text {
+  "max_gap = {max_gap}\nzone den = circle((0, 0), 50)\n"
+}
+
+// Runs the fixes against the den alone, inside `with_tool`.
+fn run_on_den(fixes: [u8], options: Str = "--csv", max_gap: Str = "2h") -> CommandResult {
+  write_file("zones", den_script(max_gap))
+  write_file("fixes", fixes)
+  run_command("{options} zones fixes")
+}
+
 // The run ended with this code, and printed nothing but one line about its mistake.
 fn is_refused(run: CommandResult, code: Int, words: Str) -> Bool {
   run.exit_code == code
@@ -192,7 +203,7 @@ test "a polygon that crosses itself is rejected before the fixes are opened" wit
 
 test "a polygon that crosses itself is rejected even if no zone uses it" with scenarios {
   with_tool(() => {
-    write_file("zones", two_hour_den + "shape unused = polygon((0, 0), (9, 9), (9, 0), (0, 9))\n")
+    write_file("zones", den_script() + "shape unused = polygon((0, 0), (9, 9), (9, 0), (0, 9))\n")
     run = run_command("--csv zones missing")
     expect run.exit_code == 1 and run.stdout == "" and run.stderr.contains("crosses")
   })
@@ -200,7 +211,7 @@ test "a polygon that crosses itself is rejected even if no zone uses it" with sc
 
 test "operators can't be mixed without parentheses" with scenarios {
   with_tool(() => {
-    write_file("zones", two_hour_den + "zone odd = den minus den union den\n")
+    write_file("zones", den_script() + "zone odd = den minus den union den\n")
     expect is_refused(run_command("--csv zones -", input: "animal,time,x,y\n"), 1, "parentheses")
   })
 }
@@ -334,7 +345,7 @@ test "damaged input doesn't crash or hang the program" (
 }
 
 test "--offset applies to the times that have none, and the report is in UTC" with scenarios {
-  input = """
+  fixes = """
     animal,time,x,y
     elk,2026-04-30 23:00,1,1
     elk,2026-05-01T06:00:00Z,1,1
@@ -350,11 +361,10 @@ test "--offset applies to the times that have none, and the report is in UTC" wi
 
     """
   with_tool(() => {
-    write_file("den", "max_gap = 2h  zone den = circle((0, 0), 50)")
-    expect run_command("--csv --offset -07:00 den -", input: input) == CommandResult { stdout }
-    expect is_refused(run_command("den -", input: input), 1, "--offset")
+    expect run_on_den(fixes, "--csv --offset -07:00") == CommandResult { stdout }
+    expect is_refused(run_on_den(fixes, ""), 1, "--offset")
     for wrong in ["''", "UTC", "7", "-7", ".5Z", "+24:00"] {
-      expect is_refused(run_command("--offset {wrong} den -", input: input), 2, "--offset")
+      expect is_refused(run_on_den(fixes, "--offset {wrong}"), 2, "--offset")
     }
   })
 }
@@ -397,9 +407,7 @@ test "failed fixes are silence, and each collar's are counted" with scenarios {
 
     """
   with_tool(() => {
-    write_file("den", "max_gap = 2h  zone den = circle((0, 0), 50)")
-    expect run_command("--csv --skip-failed den -", input: with_failures)
-      == CommandResult { stdout, stderr }
+    expect run_on_den(with_failures, "--csv --skip-failed") == CommandResult { stdout, stderr }
   })
 }
 
@@ -470,10 +478,8 @@ test "a damaged export doesn't crash the program" (position: u16, new_byte: u8?)
   _ = reader.finish() catch BadLine(_) { return }
 }
 
-const den_script = "max_gap = 3h\nzone den = circle((0, 0), 50)\n"
-
 test "--estimate adds a column after fixes" with scenarios {
-  input = """
+  fixes = """
     animal,time,x,y
     elk-7,2026-05-01T05:00:00Z,90,0
     elk-7,2026-05-01T06:00:00Z,10,0
@@ -495,14 +501,13 @@ test "--estimate adds a column after fixes" with scenarios {
 
     """
   with_tool(() => {
-    write_file("zones", den_script)
-    expect run_command("--estimate zones -", input: input) == CommandResult { stdout }
-    expect run_command("--csv zones -", input: input) == CommandResult { stdout: plain_csv }
+    expect run_on_den(fixes, "--estimate", max_gap: "3h") == CommandResult { stdout }
+    expect run_on_den(fixes, "--csv", max_gap: "3h") == CommandResult { stdout: plain_csv }
   })
 }
 
 test "an estimate goes only by the animal's own fixes" with scenarios {
-  input = """
+  fixes = """
     animal,time,x,y
     elk-7,2026-05-01T06:00:00Z,0,0
     wolf-2,2026-05-01T06:10:00Z,0,0
@@ -518,8 +523,7 @@ test "an estimate goes only by the animal's own fixes" with scenarios {
 
     """
   with_tool(() => {
-    write_file("zones", den_script)
-    expect run_command("--csv --estimate zones -", input: input) == CommandResult { stdout }
+    expect run_on_den(fixes, "--csv --estimate", max_gap: "3h") == CommandResult { stdout }
   })
 }
 
@@ -543,13 +547,13 @@ test "each zone's estimates are worked out by themselves" with scenarios {
     """
   grazing = "zone grazing = polygon((-200, -200), (200, -200), (200, 200), (-200, 200)) minus den"
   with_tool(() => {
-    write_file("zones", den_script + grazing)
+    write_file("zones", den_script(max_gap: "3h") + grazing)
     expect run_command("--csv --estimate zones -", input: input) == CommandResult { stdout }
   })
 }
 
 test "estimated seconds are rounded down to the microsecond" with scenarios {
-  input = """
+  fixes = """
     animal,time,x,y
     a,2026-05-01T06:00:00Z,90,0
     a,2026-05-01T06:00:01Z,0,0
@@ -567,13 +571,12 @@ test "estimated seconds are rounded down to the microsecond" with scenarios {
 
     """
   with_tool(() => {
-    write_file("zones", den_script)
-    expect run_command("--csv --estimate zones -", input: input) == CommandResult { stdout }
+    expect run_on_den(fixes, "--csv --estimate", max_gap: "3h") == CommandResult { stdout }
   })
 }
 
 test "a failed fix is nothing for an estimate to go by" with scenarios {
-  input = """
+  fixes = """
     collar,time,x,y
     elk-7,2026-05-01 04:00,90,0
     elk-7,2026-05-01 05:00,NA,NA
@@ -587,27 +590,26 @@ test "a failed fix is nothing for an estimate to go by" with scenarios {
     """
   stderr = "geofence: elk-7: 1 of 4 rows had no position\n"
   with_tool(() => {
-    write_file("zones", den_script)
-    expect run_command(
-      "--csv --estimate --animal collar --offset -07:00 --skip-failed zones -",
-      input: input,
+    expect run_on_den(
+      fixes,
+      "--csv --estimate --animal collar --offset -07:00 --skip-failed",
+      max_gap: "3h",
     ) == CommandResult { stdout, stderr }
   })
 }
 
 test "the heading has the estimate even with no visits" with scenarios {
-  input = "animal,time,x,y\nelk-7,2026-05-01T06:00:00Z,90,0\n"
+  fixes = "animal,time,x,y\nelk-7,2026-05-01T06:00:00Z,90,0\n"
   with_tool(() => {
-    write_file("zones", den_script)
-    expect run_command("--csv --estimate zones -", input: input)
+    expect run_on_den(fixes, "--csv --estimate", max_gap: "3h")
       == CommandResult { stdout: "animal,zone,first,last,seconds,fixes,estimated_seconds\n" }
-    expect run_command("--estimate zones -", input: input)
+    expect run_on_den(fixes, "--estimate", max_gap: "3h")
       == CommandResult { stdout: "animal  zone  first  last  duration  fixes  estimate\n" }
   })
 }
 
 test "an outage adds nothing to an estimate, even if it's full of failed fixes" with scenarios {
-  input = """
+  fixes = """
     animal,time,x,y
     elk-7,2026-04-01T06:00:00Z,90,0
     elk-7,2026-05-01T06:00:00Z,0,0
@@ -623,8 +625,7 @@ test "an outage adds nothing to an estimate, even if it's full of failed fixes" 
     """
   stderr = "geofence: elk-7: 1 of 5 rows had no position\n"
   with_tool(() => {
-    write_file("zones", den_script)
-    expect run_command("--csv --estimate --skip-failed zones -", input: input)
+    expect run_on_den(fixes, "--csv --estimate --skip-failed", max_gap: "3h")
       == CommandResult { stdout, stderr }
   })
 }
@@ -645,7 +646,7 @@ test "a collar that's a second late adds nothing on that side of an estimate" wi
 
     """
   with_tool(() => {
-    expect run_on_den(fixes, "--estimate") == CommandResult { stdout }
+    expect run_on_den(fixes, "--csv --estimate") == CommandResult { stdout }
   })
 }
 
@@ -663,14 +664,6 @@ test "the example's estimates are as README.md shows them" with scenarios {
   with_tool(() => {
     expect run_command("--estimate zones fixes") == CommandResult { stdout }
   })
-}
-
-const two_hour_den = "max_gap = 2h\nzone den = circle((0, 0), 50)\n"
-
-fn run_on_den(fixes: [u8], options: Str = "") -> CommandResult {
-  write_file("zones", two_hour_den)
-  write_file("fixes", fixes)
-  run_command("--csv {options} zones fixes")
 }
 
 test "ditto marks don't lose a fix, give one away or hide a mistyped time" with scenarios {
@@ -756,7 +749,7 @@ test "a time that's finer than a microsecond is refused, even in a failed fix" w
   rule = "time should be a time with at most 6 decimal places"
   with_tool(() => {
     expect is_refused(run_on_den(fine), 1, "fixes:2: {rule}")
-    expect is_refused(run_on_den(failed, "--offset Z --skip-failed"), 1, "fixes:3: {rule}")
+    expect is_refused(run_on_den(failed, "--csv --offset Z --skip-failed"), 1, "fixes:3: {rule}")
   })
 }
 
