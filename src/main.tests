@@ -10,7 +10,8 @@ const example_fixes: [u8] = embed "../examples/fixes.csv"
 const study_script: [u8] = embed "../examples/study.zones"
 const study_export: [u8] = embed "../examples/export.csv"
 
-fn with_tool(scene: fn()) {
+// Runs a scene on a machine that has the tool, and the example as the files `zones` and `fixes`.
+pub fn with_tool(scene: fn()) {
   scenarios.run(main, autostart: false, () => {
     write_file("zones", example_script)
     write_file("fixes", example_fixes)
@@ -18,19 +19,19 @@ fn with_tool(scene: fn()) {
   })
 }
 
-fn den_script(max_gap: Str = "2h") -> Text {
+pub fn den_script(max_gap: Str = "2h") -> Text {
   "max_gap = {max_gap}\nzone den = circle((0, 0), 50)\n"
 }
 
 // Runs the fixes against the den alone, inside `with_tool`.
-fn run_on_den(fixes: [u8], options: Str = "--csv", max_gap: Str = "2h") -> CommandResult {
+pub fn run_on_den(fixes: [u8], options: Str = "--csv", max_gap: Str = "2h") -> CommandResult {
   write_file("zones", den_script(max_gap))
   write_file("fixes", fixes)
   run_command("{options} zones fixes")
 }
 
 // The run ended with this code, and printed nothing but one line about its mistake.
-fn is_refused(run: CommandResult, code: Int, words: Str) -> Bool {
+pub fn is_refused(run: CommandResult, code: Int, words: Str) -> Bool {
   run.exit_code == code
     and run.stdout == ""
     and run.stderr.contains(words)
@@ -369,18 +370,6 @@ test "--offset applies to the times that have none, and the report is in UTC" wi
   })
 }
 
-test "stray quotes are refused among times that have no offset" with scenarios {
-  input = """
-    animal,time,x,y,note
-    elk,2026-05-01 06:00,1,1,"
-    elk,2026-05-01 06:30,900,900,"
-    elk,2026-05-01 07:00,2,2,
-    """
-  with_tool(() => {
-    expect is_refused(run_command("--csv --offset Z zones -", input: input), 1, "quote")
-  })
-}
-
 const with_failures = """
   animal,time,x,y
   wolf,2026-05-01T06:00:00Z,,
@@ -664,58 +653,6 @@ test "the example's estimates are as README.md shows them" with scenarios {
   with_tool(() => {
     expect run_command("--estimate zones fixes") == CommandResult { stdout }
   })
-}
-
-test "ditto marks don't lose a fix, give one away or hide a mistyped time" with scenarios {
-  lost = """
-    animal,time,x,y,habitat,weather,observer
-    elk,2026-05-01T06:00:00Z,0,0,forest,snow,Ann
-    elk,2026-05-01T07:00:00Z,0,0,",","
-    elk,2026-05-01T08:00:00Z,900,0,",","
-    elk,2026-05-01T09:00:00Z,0,0,forest,rain,Ann
-    """
-  given_away = """
-    animal,time,habitat,weather,observer,x,y
-    elk,2026-05-01T06:00:00Z,forest,snow,Ann,900,0
-    elk,2026-05-01T07:00:00Z,",",",900,0
-    wolf,2026-05-01T08:00:00Z,",",",0,0
-    """
-  mistyped = """
-    animal,time,x,y,note
-    elk,2026-05-01T06:00:00Z,0,0,"
-    elk,2026-05-01 6:30,900,0,"
-    elk,2026-05-01T07:00:00Z,0,0,
-    """
-  with_tool(() => {
-    expect is_refused(run_on_den(lost), 1, "fixes:3: a quoted cell")
-    expect is_refused(run_on_den(given_away), 1, "fixes:3: a quoted cell")
-    expect is_refused(run_on_den(mistyped), 1, "fixes:2: a quoted cell")
-  })
-}
-
-test "a header that swallows a fix is refused" with scenarios {
-  fixes = """
-    animal,time,x,y,habitat,"
-    elk,2026-05-01T06:00:00Z,0,0,",snow
-    """
-  with_tool(() => {
-    expect is_refused(run_on_den(fixes), 1, "fixes:1: the header runs on")
-  })
-}
-
-test "a real note of several lines can have commas and a time" with scenarios {
-  fixes = """
-    animal,time,x,y,note
-    elk,2026-05-01T06:00:00Z,0,0,"seen with calf, cow, bull,
-    2026-05-01 06:10, then left, north, fast"
-    elk,2026-05-01T07:00:00Z,0,0,
-    """
-  stdout = """
-    animal,zone,first,last,seconds,fixes
-    elk,den,2026-05-01T06:00:00Z,2026-05-01T07:00:00Z,3600,2
-
-    """
-  with_tool(() => { expect run_on_den(fixes) == CommandResult { stdout } })
 }
 
 // Windows-1252 writes each of the characters that these tests use as one byte.
