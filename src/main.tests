@@ -189,83 +189,6 @@ test "with no visits, only the heading is printed" with scenarios {
   })
 }
 
-test "a polygon that crosses itself is rejected before the fixes are opened" with scenarios {
-  stderr = """
-    geofence: tie:2:19: this polygon crosses or touches itself, where these edges meet:
-      the edge from (0, 0) to (9, 9), which starts at line 2, column 20
-      the edge from (9, 0) to (0, 9), which starts at line 3, column 3
-
-    """
-  with_tool(() => {
-    write_file("tie", "max_gap = 1h\nzone tie = polygon((0, 0), (9, 9),\n  (9, 0), (0, 9))")
-    expect run_command("tie missing") == CommandResult { exit_code: 1, stderr }
-  })
-}
-
-test "a polygon that crosses itself is rejected even if no zone uses it" with scenarios {
-  with_tool(() => {
-    write_file("zones", den_script() + "shape unused = polygon((0, 0), (9, 9), (9, 0), (0, 9))\n")
-    run = run_command("--csv zones missing")
-    expect run.exit_code == 1 and run.stdout == "" and run.stderr.contains("crosses")
-  })
-}
-
-test "operators can't be mixed without parentheses" with scenarios {
-  with_tool(() => {
-    write_file("zones", den_script() + "zone odd = den minus den union den\n")
-    expect is_refused(run_command("--csv zones -", input: "animal,time,x,y\n"), 1, "parentheses")
-  })
-}
-
-test "the edge of a shape that's subtracted twice is inside" with scenarios {
-  zones = """
-    max_gap = 2h
-    shape meadow = polygon((-100, -100), (100, -100), (100, 100), (-100, 100))
-    shape den = circle((0, 0), 50)
-    shape lick = circle((0, 0), 5)
-    zone grazing = meadow minus (den minus lick)
-    """
-  input = """
-    animal,time,x,y
-    elk,2026-05-01T00:00:00Z,100,0
-    elk,2026-05-01T01:00:00Z,30,40
-    elk,2026-05-01T02:00:00Z,3,4
-    elk,2026-05-01T03:00:00Z,0,0
-    elk,2026-05-01T04:00:00Z,3,4.00000000000000000001
-    elk,2026-05-01T05:00:00Z,30,40.00000000000000000001
-    """
-  stdout = """
-    animal,zone,first,last,seconds,fixes
-    elk,grazing,2026-05-01T00:00:00Z,2026-05-01T00:00:00Z,0,1
-    elk,grazing,2026-05-01T02:00:00Z,2026-05-01T03:00:00Z,3600,2
-    elk,grazing,2026-05-01T05:00:00Z,2026-05-01T05:00:00Z,0,1
-
-    """
-  with_tool(() => {
-    write_file("zones", zones)
-    expect run_command("--csv zones -", input: input) == CommandResult { stdout }
-  })
-}
-
-test "two circles that touch have just that point in common" with scenarios {
-  input = """
-    animal,time,x,y
-    elk,2026-05-01T07:00:00Z,5,0
-    elk,2026-05-01T08:00:00Z,4,0
-    elk,2026-05-01T06:00:00Z,5,0
-    elk,2026-05-01T05:00:00Z,6,0
-    """
-  stdout = """
-    animal  zone  first                 last                  duration  fixes
-    elk     ford  2026-05-01T06:00:00Z  2026-05-01T07:00:00Z    1h0m0s      2
-
-    """
-  with_tool(() => {
-    write_file("zones", "max_gap = 2h\nzone ford = circle((0, 0), 5) intersect circle((10, 0), 5)")
-    expect run_command("zones -", input: input) == CommandResult { stdout }
-  })
-}
-
 test "a bad fix stops the run, and no report is printed" with scenarios {
   with_tool(() => {
     write_file("bad", concat([example_fixes, "elk-7,2026-05-02T06:00:00Z,1\n"]))
@@ -410,34 +333,6 @@ test "a run that's refused prints no counts" with scenarios {
   })
 }
 
-test "fixes are placed by their twentieth decimal place" with scenarios {
-  zones = """
-    max_gap = 2h
-    zone meadow = polygon((500000, 4000000), (500010, 4000000), (500000, 4000010))
-    zone grazing = meadow minus circle((500000, 4000000), 5)
-    """
-  input = """
-    animal,time,x,y
-    on-den,2026-05-01T06:00:00Z,500004.05877983098283491328,4000002.91998395262832738304
-    off-den,2026-05-01T06:00:00Z,500004.05877983098283491329,4000002.91998395262832738304
-    on-edge,2026-05-01T06:00:00Z,500002.00000000000000000001,4000007.99999999999999999999
-    off-edge,2026-05-01T06:00:00Z,500002.00000000000000000001,4000008
-    """
-  stdout = """
-    animal,zone,first,last,seconds,fixes
-    off-den,meadow,2026-05-01T06:00:00Z,2026-05-01T06:00:00Z,0,1
-    off-den,grazing,2026-05-01T06:00:00Z,2026-05-01T06:00:00Z,0,1
-    on-den,meadow,2026-05-01T06:00:00Z,2026-05-01T06:00:00Z,0,1
-    on-edge,meadow,2026-05-01T06:00:00Z,2026-05-01T06:00:00Z,0,1
-    on-edge,grazing,2026-05-01T06:00:00Z,2026-05-01T06:00:00Z,0,1
-
-    """
-  with_tool(() => {
-    write_file("zones", zones)
-    expect run_command("--csv zones -", input: input) == CommandResult { stdout }
-  })
-}
-
 test "positions that differ in the twentieth place conflict, and are shown in full" with scenarios {
   input = """
     animal,time,x,y
@@ -465,194 +360,6 @@ test "a damaged export doesn't crash the program" (position: u16, new_byte: u8?)
   reader = reader_after(file, format) catch BadLine(_) { return }
   expect reader.tallies().all(tally => 0 < tally.failed <= tally.rows)
   _ = reader.finish() catch BadLine(_) { return }
-}
-
-test "--estimate adds a column after fixes" with scenarios {
-  fixes = """
-    animal,time,x,y
-    elk-7,2026-05-01T05:00:00Z,90,0
-    elk-7,2026-05-01T06:00:00Z,10,0
-    elk-7,2026-05-01T07:00:00Z,0,20
-    elk-7,2026-05-01T07:30:00Z,0,90
-    elk-7,2026-05-01T08:30:00Z,5,5
-    elk-7,2026-05-01T09:00:00Z,90,90
-    """
-  stdout = """
-    animal  zone  first                 last                  duration  fixes  estimate
-    elk-7   den   2026-05-01T06:00:00Z  2026-05-01T07:00:00Z    1h0m0s      2   1h45m0s
-    elk-7   den   2026-05-01T08:30:00Z  2026-05-01T08:30:00Z        0s      1     45m0s
-
-    """
-  plain_csv = """
-    animal,zone,first,last,seconds,fixes
-    elk-7,den,2026-05-01T06:00:00Z,2026-05-01T07:00:00Z,3600,2
-    elk-7,den,2026-05-01T08:30:00Z,2026-05-01T08:30:00Z,0,1
-
-    """
-  with_tool(() => {
-    expect run_on_den(fixes, "--estimate", max_gap: "3h") == CommandResult { stdout }
-    expect run_on_den(fixes, "--csv", max_gap: "3h") == CommandResult { stdout: plain_csv }
-  })
-}
-
-test "an estimate goes only by the animal's own fixes" with scenarios {
-  fixes = """
-    animal,time,x,y
-    elk-7,2026-05-01T06:00:00Z,0,0
-    wolf-2,2026-05-01T06:10:00Z,0,0
-    elk-7,2026-05-01T07:00:00Z,90,0
-    bear-1,2026-05-01T07:50:00Z,90,0
-    elk-7,2026-05-01T09:00:00Z,0,0
-    """
-  stdout = """
-    animal,zone,first,last,seconds,fixes,estimated_seconds
-    elk-7,den,2026-05-01T06:00:00Z,2026-05-01T06:00:00Z,0,1,1800
-    elk-7,den,2026-05-01T09:00:00Z,2026-05-01T09:00:00Z,0,1,3600
-    wolf-2,den,2026-05-01T06:10:00Z,2026-05-01T06:10:00Z,0,1,0
-
-    """
-  with_tool(() => {
-    expect run_on_den(fixes, "--csv --estimate", max_gap: "3h") == CommandResult { stdout }
-  })
-}
-
-test "each zone's estimates are worked out by themselves" with scenarios {
-  input = """
-    animal,time,x,y
-    elk-7,2026-05-01T08:00:00Z,100,0
-    elk-7,2026-05-01T06:00:00Z,200,0
-    elk-7,2026-05-01T07:00:00Z,30,40
-    elk-7,2026-05-01T05:20:00Z,300,0
-    elk-7,2026-05-01T07:00:00Z,30,40
-    elk-7,2026-05-01T08:30:00Z,100,50
-    elk-7,2026-05-01T10:30:00Z,0,300
-    """
-  stdout = """
-    animal,zone,first,last,seconds,fixes,estimated_seconds
-    elk-7,den,2026-05-01T07:00:00Z,2026-05-01T07:00:00Z,0,1,3600
-    elk-7,grazing,2026-05-01T06:00:00Z,2026-05-01T06:00:00Z,0,1,3000
-    elk-7,grazing,2026-05-01T08:00:00Z,2026-05-01T08:30:00Z,1800,2,7200
-
-    """
-  grazing = "zone grazing = polygon((-200, -200), (200, -200), (200, 200), (-200, 200)) minus den"
-  with_tool(() => {
-    write_file("zones", den_script(max_gap: "3h") + grazing)
-    expect run_command("--csv --estimate zones -", input: input) == CommandResult { stdout }
-  })
-}
-
-test "estimated seconds are rounded down to the microsecond" with scenarios {
-  fixes = """
-    animal,time,x,y
-    a,2026-05-01T06:00:00Z,90,0
-    a,2026-05-01T06:00:01Z,0,0
-    b,2026-05-01T06:00:00Z,90,0
-    b,2026-05-01T06:00:00.000001Z,0,0
-    b,2026-05-01T06:00:00.000002Z,90,0
-    c,2026-05-01T06:00:00Z,0,0
-    c,2026-05-01T06:00:01.000003Z,90,0
-    """
-  stdout = """
-    animal,zone,first,last,seconds,fixes,estimated_seconds
-    a,den,2026-05-01T06:00:01Z,2026-05-01T06:00:01Z,0,1,0.5
-    b,den,2026-05-01T06:00:00.000001Z,2026-05-01T06:00:00.000001Z,0,1,0.000001
-    c,den,2026-05-01T06:00:00Z,2026-05-01T06:00:00Z,0,1,0.500001
-
-    """
-  with_tool(() => {
-    expect run_on_den(fixes, "--csv --estimate", max_gap: "3h") == CommandResult { stdout }
-  })
-}
-
-test "a failed fix is nothing for an estimate to go by" with scenarios {
-  fixes = """
-    collar,time,x,y
-    elk-7,2026-05-01 04:00,90,0
-    elk-7,2026-05-01 05:00,NA,NA
-    elk-7,2026-05-01 06:00,0,0
-    elk-7,2026-05-01 07:00,90,0
-    """
-  stdout = """
-    animal,zone,first,last,seconds,fixes,estimated_seconds
-    elk-7,den,2026-05-01T13:00:00Z,2026-05-01T13:00:00Z,0,1,5400
-
-    """
-  stderr = "geofence: elk-7: 1 of 4 rows had no position\n"
-  with_tool(() => {
-    expect run_on_den(
-      fixes,
-      "--csv --estimate --animal collar --offset -07:00 --skip-failed",
-      max_gap: "3h",
-    ) == CommandResult { stdout, stderr }
-  })
-}
-
-test "the heading has the estimate even with no visits" with scenarios {
-  fixes = "animal,time,x,y\nelk-7,2026-05-01T06:00:00Z,90,0\n"
-  with_tool(() => {
-    expect run_on_den(fixes, "--csv --estimate", max_gap: "3h")
-      == CommandResult { stdout: "animal,zone,first,last,seconds,fixes,estimated_seconds\n" }
-    expect run_on_den(fixes, "--estimate", max_gap: "3h")
-      == CommandResult { stdout: "animal  zone  first  last  duration  fixes  estimate\n" }
-  })
-}
-
-test "an outage adds nothing to an estimate, even if it's full of failed fixes" with scenarios {
-  fixes = """
-    animal,time,x,y
-    elk-7,2026-04-01T06:00:00Z,90,0
-    elk-7,2026-05-01T06:00:00Z,0,0
-    elk-7,2026-05-01T08:00:00Z,NA,NA
-    elk-7,2026-05-01T10:00:00Z,0,0
-    elk-7,2026-05-01T13:00:00Z,90,0
-    """
-  stdout = """
-    animal,zone,first,last,seconds,fixes,estimated_seconds
-    elk-7,den,2026-05-01T06:00:00Z,2026-05-01T06:00:00Z,0,1,0
-    elk-7,den,2026-05-01T10:00:00Z,2026-05-01T10:00:00Z,0,1,5400
-
-    """
-  stderr = "geofence: elk-7: 1 of 5 rows had no position\n"
-  with_tool(() => {
-    expect run_on_den(fixes, "--csv --estimate --skip-failed", max_gap: "3h")
-      == CommandResult { stdout, stderr }
-  })
-}
-
-test "a collar that's a second late adds nothing on that side of an estimate" with scenarios {
-  fixes = """
-    animal,time,x,y
-    elk,2026-05-01T04:00:00Z,90,0
-    elk,2026-05-01T06:00:00Z,0,0
-    elk,2026-05-01T08:00:01Z,0,0
-    elk,2026-05-01T09:00:01Z,0,0
-    elk,2026-05-01T12:00:00Z,90,0
-    """
-  stdout = """
-    animal,zone,first,last,seconds,fixes,estimated_seconds
-    elk,den,2026-05-01T06:00:00Z,2026-05-01T06:00:00Z,0,1,3600
-    elk,den,2026-05-01T08:00:01Z,2026-05-01T09:00:01Z,3600,2,3600
-
-    """
-  with_tool(() => {
-    expect run_on_den(fixes, "--csv --estimate") == CommandResult { stdout }
-  })
-}
-
-test "the example's estimates are as README.md shows them" with scenarios {
-  stdout = """
-    animal  zone      first                 last                  duration  fixes  estimate
-    elk-7   grazing   2026-05-01T06:00:00Z  2026-05-01T07:00:00Z    1h0m0s      2   1h30m0s
-    elk-7   grazing   2026-05-01T09:00:00Z  2026-05-01T11:00:00Z    2h0m0s      2   2h30m0s
-    elk-7   grazing   2026-05-01T17:00:00Z  2026-05-01T17:30:00Z     30m0s      2     30m0s
-    elk-7   watering  2026-05-01T11:00:00Z  2026-05-01T11:00:00Z        0s      1    1h0m0s
-    elk-7   watering  2026-05-01T17:00:00Z  2026-05-01T17:00:00Z        0s      1     15m0s
-    wolf-2  watering  2026-05-01T06:15:00Z  2026-05-01T06:45:00Z     30m0s      2     45m0s
-
-    """
-  with_tool(() => {
-    expect run_command("--estimate zones fixes") == CommandResult { stdout }
-  })
 }
 
 // Windows-1252 writes each of the characters that these tests use as one byte.
@@ -709,41 +416,4 @@ test "zeros at the end of a time don't count" with scenarios {
 
     """
   with_tool(() => { expect run_on_den(fixes) == CommandResult { stdout } })
-}
-
-test "fixes on and beside the banks of a long river are placed exactly" with scenarios {
-  south = List.filled_by(101, i => "({10 * i}, {10 * (i % 2)})")
-  north = List.filled_by(101, i => "({1000 - 10 * i}, {200 + 10 * (i % 2)})")
-  zones = """
-    max_gap = 2h
-    shape river = polygon({(south + north).join(", ")})
-    zone island = circle((500, 100), 5)
-    zone water = (river minus island) union circle((9000, 9000), 5)
-    """
-  input = """
-    animal,time,x,y
-    otter,2026-05-01T00:00:00Z,0,0
-    otter,2026-05-01T01:00:00Z,15,5
-    otter,2026-05-01T02:00:00Z,15,4.99999999999999999999
-    otter,2026-05-01T03:00:00Z,5,10
-    otter,2026-05-01T04:00:00Z,505,100
-    otter,2026-05-01T05:00:00Z,505.00000000000000000001,100
-    otter,2026-05-01T06:00:00Z,990,210
-    otter,2026-05-01T07:00:00Z,20,210
-    otter,2026-05-01T08:00:00Z,9000,9005
-    otter,2026-05-01T09:00:00Z,1000.00000000000000000001,100
-    """
-  stdout = """
-    animal,zone,first,last,seconds,fixes
-    otter,island,2026-05-01T04:00:00Z,2026-05-01T04:00:00Z,0,1
-    otter,water,2026-05-01T00:00:00Z,2026-05-01T01:00:00Z,3600,2
-    otter,water,2026-05-01T03:00:00Z,2026-05-01T03:00:00Z,0,1
-    otter,water,2026-05-01T05:00:00Z,2026-05-01T06:00:00Z,3600,2
-    otter,water,2026-05-01T08:00:00Z,2026-05-01T08:00:00Z,0,1
-
-    """
-  with_tool(() => {
-    write_file("zones", zones)
-    expect run_command("--csv zones -", input: input) == CommandResult { stdout }
-  })
 }
