@@ -1,6 +1,6 @@
 // Upright rectangles, for ruling out many edges or points with one test.
 import ./edges { Edge, crosses_ray, edges_meet, is_on_edge, meeting_edges_overlap }
-import ./geometry { Circle, Coordinate, FinePoint, Point, fine_offset, fine_steps, is_in_circle }
+import ./geometry { Circle, Coordinate, FinePoint, Point, fine_delta, fine_steps, is_in_circle }
 
 pub data Bounds { left: Coordinate, right: Coordinate, bottom: Coordinate, top: Coordinate }
 
@@ -57,11 +57,11 @@ pub fn Bounds.around_circle(circle: Circle) -> Bounds {
 pub proof fn circle_is_within_bounds(circle: Circle, point: FinePoint) {
   claim if is_in_circle(point, circle) { Bounds.around_circle(circle).contains(point) }
 
-  (dx, dy) = (fine_offset(circle.center.x, point.x), fine_offset(circle.center.y, point.y))
-  offsets_are_within_radius(dx, dy, circle.radius.units * fine_steps)
+  (dx, dy) = (fine_delta(circle.center.x, point.x), fine_delta(circle.center.y, point.y))
+  deltas_are_within_radius(dx, dy, circle.radius.units * fine_steps)
 }
 
-proof fn offsets_are_within_radius(dx: Int, dy: Int, radius: Int) {
+proof fn deltas_are_within_radius(dx: Int, dy: Int, radius: Int) {
   require radius >= 0
   claim if dx * dx + dy * dy <= radius * radius { dx.abs() <= radius and dy.abs() <= radius }
 }

@@ -108,9 +108,9 @@ spec fn fraction(part: Int, whole: Int) -> Fraction {
 
 spec fn fraction_at(edge: Edge, point: FinePoint) -> Fraction {
   if edge.from.x != edge.to.x {
-    fraction(fine_offset(edge.from.x, point.x), fine_steps * (edge.to.x.units - edge.from.x.units))
+    fraction(fine_delta(edge.from.x, point.x), fine_steps * (edge.to.x.units - edge.from.x.units))
   } else if edge.from.y != edge.to.y {
-    fraction(fine_offset(edge.from.y, point.y), fine_steps * (edge.to.y.units - edge.from.y.units))
+    fraction(fine_delta(edge.from.y, point.y), fine_steps * (edge.to.y.units - edge.from.y.units))
   } else {
     fraction(0, 1)
   }

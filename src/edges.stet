@@ -1,6 +1,6 @@
 // Straight edges: which points are on one, and whether two of them meet.
 import ./geometry {
-  Coordinate, FineCoordinate, FinePoint, Point, fine_offset, fine_steps, max_sway, offset,
+  Coordinate, FineCoordinate, FinePoint, Point, fine_delta, fine_steps, max_sway, delta,
 }
 
 part edge_proofs
@@ -10,17 +10,17 @@ pub data Edge { from: Point, to: Point }
 
 // This is positive if the point is to the left of the edge's line, and zero if it's on that line.
 pub spec fn turn(edge: Edge, point: FinePoint) -> Int {
-  (edge.to.x.units - edge.from.x.units) * fine_offset(edge.from.y, point.y)
-    - (edge.to.y.units - edge.from.y.units) * fine_offset(edge.from.x, point.x)
+  (edge.to.x.units - edge.from.x.units) * fine_delta(edge.from.y, point.y)
+    - (edge.to.y.units - edge.from.y.units) * fine_delta(edge.from.x, point.x)
 }
 
 // Returns a number with the sign of `turn`, which itself may not fit in an i128.
 fn Edge.side(self, point: FinePoint) -> i128 {
   claim (result < 0) == (turn(self, point) < 0) and (result > 0) == (turn(self, point) > 0)
 
-  dx = offset(@from.x, @to.x)
-  dy = offset(@from.y, @to.y)
-  coarse = dx * offset(@from.y, point.y.floor) - dy * offset(@from.x, point.x.floor)
+  dx = delta(@from.x, @to.x)
+  dy = delta(@from.y, @to.y)
+  coarse = dx * delta(@from.y, point.y.floor) - dy * delta(@from.x, point.x.floor)
   if not point.has_excess() or coarse.abs() > max_sway { return coarse }
   fine_steps * coarse + dx * point.y.excess - dy * point.x.excess
 }
@@ -30,8 +30,8 @@ fn is_between(value: FineCoordinate, a: Coordinate, b: Coordinate) -> Bool {
 }
 
 spec fn lies_between(value: FineCoordinate, a: Coordinate, b: Coordinate) -> Bool {
-  fine_offset(b, value) <= 0 <= fine_offset(a, value)
-    or fine_offset(a, value) <= 0 <= fine_offset(b, value)
+  fine_delta(b, value) <= 0 <= fine_delta(a, value)
+    or fine_delta(a, value) <= 0 <= fine_delta(b, value)
 }
 
 pub spec fn is_on_edge(point: FinePoint, edge: Edge) -> Bool {
@@ -81,9 +81,8 @@ pub fn Edge.meets(self, other: Edge) -> Bool {
 // so a ray through a corner crosses once if the outline passes through it, and otherwise twice or
 // not at all.
 pub spec fn crosses_ray(edge: Edge, point: FinePoint) -> Bool {
-  (fine_offset(edge.to.y, point.y) < 0 <= fine_offset(edge.from.y, point.y)
-      and turn(edge, point) > 0)
-    or (fine_offset(edge.from.y, point.y) < 0 <= fine_offset(edge.to.y, point.y)
+  (fine_delta(edge.to.y, point.y) < 0 <= fine_delta(edge.from.y, point.y) and turn(edge, point) > 0)
+    or (fine_delta(edge.from.y, point.y) < 0 <= fine_delta(edge.to.y, point.y)
       and turn(edge, point) < 0)
 }
 

@@ -2,7 +2,7 @@
 import decimal
 import ./geometry { Coordinate, FineCoordinate, Number, fine_steps }
 
-pub const coordinate_rule =
+pub const fix_coordinate_rule =
   "a number from -1000000000 to 1000000000, with at most 20 decimal places"
 
 const places = 20
@@ -18,14 +18,16 @@ pub spec fn written_units(text: Str) -> Int? {
   if written.is_negative { -magnitude } else { magnitude }
 }
 
-pub inline fn parse_coordinate(text: Str) -> FineCoordinate? {
+pub inline fn parse_fix_coordinate(text: Str) -> FineCoordinate? {
   claim if result is some(coordinate) { written_units(text) == coordinate.units() }
   claim if written_units(text) is some(units) and -max_units <= units <= max_units {
     result is not none
   }
 
   // A number that a script could have means the same here.
-  claim if geometry.parse_coordinate(text) is some(same) { result == FineCoordinate.at(same) }
+  claim if geometry.parse_script_coordinate(text) is some(same) {
+    result == FineCoordinate.at(same)
+  }
 
   if Number.read(text) is some(number) { return FineCoordinate.at(try Coordinate.of(number)) }
   parse_long_coordinate(text)

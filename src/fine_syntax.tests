@@ -1,4 +1,4 @@
-fn shown(text: Str) -> Text { parse_coordinate(text)?.text() else "refused" }
+fn shown(text: Str) -> Text { parse_fix_coordinate(text)?.text() else "refused" }
 
 test shown {
   "511945.50401883994"                      => "511945.50401883994"
@@ -20,12 +20,12 @@ test shown {
 
 test "what isn't a number in a script isn't one in a fix" {
   text = each("", "-", ".", "NaN", "inf", "1,5", "12m", "1e", "1e0001", "1E-0010", "0.1234567891 2")
-  expect geometry.parse_coordinate(text) is none
-  expect parse_coordinate(text) is none
+  expect geometry.parse_script_coordinate(text) is none
+  expect parse_fix_coordinate(text) is none
 }
 
 test "a coordinate reads back as it was printed" (coordinate: FineCoordinate) {
-  expect parse_coordinate(coordinate.text()) == coordinate
+  expect parse_fix_coordinate(coordinate.text()) == coordinate
 }
 
 type Whole = Int where 0 <= it <= 1_000_000_001
@@ -49,7 +49,7 @@ test "each way of writing a number gives its exact value" (
     "{magnitude}e-20",
     "0.{whole.zero_pad(10)}{fraction}E+010",
   ] {
-    read = parse_coordinate(sign + digits)
+    read = parse_fix_coordinate(sign + digits)
     expect read.map(fine => i128(fine.floor.units) * 100_000_000_000 + fine.excess)
       == if is_on_map { some(units) } else { none }
   }
@@ -59,6 +59,6 @@ test "a digit past the twentieth place is refused, however far past it is" (
   coordinate: Coordinate,
   zeros: u8,
 ) {
-  expect parse_coordinate(coordinate.text() + "0".repeat(11 + Int(zeros)) + each("1", "5", "9"))
+  expect parse_fix_coordinate(coordinate.text() + "0".repeat(11 + Int(zeros)) + each("1", "5", "9"))
     is none
 }

@@ -65,19 +65,19 @@ pub fn Point.fine(self) -> FinePoint {
 
 pub fn FinePoint.has_excess(self) -> Bool { @x.excess != 0 or @y.excess != 0 }
 
-// The distance from one coordinate to another, in billionths, and wide enough to multiply.
-pub fn offset(from: Coordinate, to: Coordinate) -> i128 { i128(to.units) - from.units }
+// The change from one coordinate to another, in billionths, and wide enough to multiply.
+pub fn delta(from: Coordinate, to: Coordinate) -> i128 { i128(to.units) - from.units }
 
 // The same in fine steps, whose products only a claim can hold.
-pub spec fn fine_offset(from: Coordinate, to: FineCoordinate) -> Int {
+pub spec fn fine_delta(from: Coordinate, to: FineCoordinate) -> Int {
   to.units() - from.units * fine_steps
 }
 
 pub data Circle { center: Point, radius: Radius }
 
 pub spec fn squared_distance(point: FinePoint, center: Point) -> Int {
-  fine_offset(center.x, point.x) * fine_offset(center.x, point.x)
-    + fine_offset(center.y, point.y) * fine_offset(center.y, point.y)
+  fine_delta(center.x, point.x) * fine_delta(center.x, point.x)
+    + fine_delta(center.y, point.y) * fine_delta(center.y, point.y)
 }
 
 pub spec fn squared_radius(circle: Circle) -> Int {
@@ -89,15 +89,15 @@ pub spec fn is_in_circle(point: FinePoint, circle: Circle) -> Bool {
 }
 
 // Across the whole map, moving a point by less than a billionth each way changes a sum of two
-// products of offsets by less than this. So a sum that's further from zero keeps its sign.
+// products of deltas by less than this. So a sum that's further from zero keeps its sign.
 pub const max_sway = 9_000_000_000_000_000_000
 
 pub fn Circle.contains(self, point: FinePoint) -> Bool {
   claim result == is_in_circle(point, self)
   claim never panics
 
-  dx = offset(@center.x, point.x.floor)
-  dy = offset(@center.y, point.y.floor)
+  dx = delta(@center.x, point.x.floor)
+  dy = delta(@center.y, point.y.floor)
   radius = i128(@radius.units)
   coarse = dx * dx + dy * dy - radius * radius
   if coarse > max_sway { return false }
@@ -110,13 +110,16 @@ pub fn Circle.contains(self, point: FinePoint) -> Bool {
   middle <= (-least).floor_div(fine_steps)
 }
 
-pub const coordinate_rule = "a number from -1000000000 to 1000000000, with at most 9 decimal places"
+pub const script_coordinate_rule =
+  "a number from -1000000000 to 1000000000, with at most 9 decimal places"
+
 pub const radius_rule = "a number from 0 to 1000000000, with at most 9 decimal places"
 
 // `Number.read` gives a text's exact value, and refuses one that it would have to round.
 pub spec fn is_written_number(text: Str, number: Number) -> Bool { Number.read(text) == number }
 
-pub fn parse_coordinate(text: Str) -> Coordinate? {
+// A fix's coordinate can be finer, and fine_syntax.stet reads that.
+pub fn parse_script_coordinate(text: Str) -> Coordinate? {
   claim if result is some(coordinate) { is_written_number(text, coordinate) }
   claim if Number.read(text) is some(number) and -1_000_000_000 <= number <= 1_000_000_000 {
     result is not none

@@ -44,16 +44,18 @@ test "a circle with no radius is just its center" (center: Point, point: Point) 
 expect "{at(100, -0.25)}" == "(100, -0.25)"
 
 test "a number is read exactly or refused" {
-  expect parse_coordinate("-999999999.999999999") == -999_999_999.999999999
-  expect parse_coordinate(each("500000", "+500000.0", "5e+05", "500000.000000000000")) == 500_000
-  expect parse_coordinate(each("0.0000000001", "1e-10", "1000000000.000000001", "1e999")) is none
-  expect parse_coordinate(each("", "-", ".", "NaN", "inf", "1,5", "12m")) is none
+  expect parse_script_coordinate("-999999999.999999999") == -999_999_999.999999999
+  expect parse_script_coordinate(each("500000", "+500000.0", "5e+05", "500000.000000000000"))
+    == 500_000
+  expect parse_script_coordinate(each("0.0000000001", "1e-10", "1000000000.000000001", "1e999"))
+    is none
+  expect parse_script_coordinate(each("", "-", ".", "NaN", "inf", "1,5", "12m")) is none
   expect parse_radius("0") == 0
   expect parse_radius(each("-0.000000001", "1000000001")) is none
 }
 
 test "a coordinate reads back as it was printed" (coordinate: Coordinate) {
-  expect parse_coordinate(coordinate.text()) == coordinate
+  expect parse_script_coordinate(coordinate.text()) == coordinate
 }
 
 type Whole = Int where 0 <= it <= 1_000_000_001
@@ -76,7 +78,7 @@ test "each way of writing a number gives its exact value" (
     "{magnitude}e-9",
     "0.{magnitude.zero_pad(19)}E+10",
   ] {
-    expect parse_coordinate(sign + digits) == if is_on_map { some(number) } else { none }
+    expect parse_script_coordinate(sign + digits) == if is_on_map { some(number) } else { none }
     expect parse_radius(sign + digits)
       == if is_on_map and number >= 0 { some(number) } else { none }
   }
@@ -87,6 +89,6 @@ test "a digit past the ninth place is refused, however far past it is" (
   zeros: u8,
 ) {
   text = coordinate.text() + "0".repeat(zeros) + each("1", "5", "9")
-  expect parse_coordinate(text) is none
+  expect parse_script_coordinate(text) is none
   expect parse_radius(text) is none
 }

@@ -67,15 +67,15 @@ fn is_keyword(word: Str) -> Bool {
 }
 
 // The text is empty if no word comes next.
-data Word { text: Text, offset: Size }
+data Word { text: Text, start: Size }
 
 fn Parser.read_word(edit self) -> Word {
-  offset = token_start(edit @input)
-  Word { text: @input.eat_chars_while(is_word_char), offset }
+  start = token_start(edit @input)
+  Word { text: @input.eat_chars_while(is_word_char), start }
 }
 
 fn Parser.error(self, word: Word, message: Str) -> scan.ParseError {
-  @input.error_at(word.offset, message)
+  @input.error_at(word.start, message)
 }
 
 fn Parser.read_statement(edit self) {

@@ -11,7 +11,7 @@ import ./polygon { Clash, Corners, Polygon, is_simple }
 // This has every letter, so that a number with a unit, such as 12m, is refused as a whole.
 const number_bytes = ascii_set_where(c => c is '0'..='9' | 'a'..='z' | 'A'..='Z' | '+' | '-' | '.')
 
-// Returns the offset of the next token.
+// Returns where the next token starts, in bytes from the top of the script.
 pub fn token_start(edit input: Scanner) -> Size {
   _ = input.skip_to_token()
   input.offset()
@@ -65,9 +65,9 @@ fn read_point(edit input: Scanner) -> Point {
   }
 
   if not input.eat_token("(") { fail input.error("expected a point, such as (120, -4.5)") }
-  x = read_value(edit input, geometry.coordinate_rule, geometry.parse_coordinate)
+  x = read_value(edit input, geometry.script_coordinate_rule, geometry.parse_script_coordinate)
   input.expect_token(",")
-  y = read_value(edit input, geometry.coordinate_rule, geometry.parse_coordinate)
+  y = read_value(edit input, geometry.script_coordinate_rule, geometry.parse_script_coordinate)
   input.expect_token(")")
   Point { x, y }
 }
@@ -89,7 +89,7 @@ pub fn read_circle(edit input: Scanner) -> Circle {
 }
 
 // A corner, and where the script has it.
-data WrittenCorner { point: Point, offset: Size }
+data WrittenCorner { point: Point, start: Size }
 
 fn read_corners(edit input: Scanner) -> List<WrittenCorner> {
   // Each point that's read becomes a corner, in the script's order.
@@ -101,8 +101,8 @@ fn read_corners(edit input: Scanner) -> List<WrittenCorner> {
   var corners = List<WrittenCorner>()
   input.expect_token("(")
   while not input.eat_token(")") {
-    offset = token_start(edit input)
-    corners.push(WrittenCorner { point: read_point(edit input), offset })
+    start = token_start(edit input)
+    corners.push(WrittenCorner { point: read_point(edit input), start })
     if not input.eat_token(",") and input.peek_byte() != ')' {
       fail input.error(`expected "," or ")"`)
     }
@@ -163,8 +163,8 @@ proof fn dedup_keeps_path(corners: [WrittenCorner]) {
 fn describe_edge(script: Str, corners: [WrittenCorner], edge: Size) -> Text {
   from = corners[edge]
   to = corners[(edge + 1) % corners.size]
-  start = scan.position(script, from.offset)
-  "the edge from {from.point} to {to.point}, which starts at line {start.line}, column {start.column}"
+  place = scan.position(script, from.start)
+  "the edge from {from.point} to {to.point}, which starts at line {place.line}, column {place.column}"
 }
 
 pub fn read_polygon(edit input: Scanner) -> Polygon {

@@ -20,7 +20,7 @@ test "a circle is read exactly" (circle: Circle) {
 test "a bad circle is reported where it goes wrong" {
   expect mistake(() => _ = circle_from("(1, 2, 3)")) == "1:2: expected a point, such as (120, -4.5)"
   expect mistake(() => _ = circle_from("((1, 0.0000000001), 3)"))
-    == "1:6: expected {geometry.coordinate_rule}"
+    == "1:6: expected {geometry.script_coordinate_rule}"
   radius = each("-3", "3m", "")
   expect mistake(() => _ = circle_from("((1, 2), {radius})"))
     == "1:10: expected a radius, {geometry.radius_rule}"

@@ -1,6 +1,6 @@
 // Reads the cells of one row below the header.
 import system
-import ../fine_syntax { written_units }
+import ../fine_syntax { fix_coordinate_rule, parse_fix_coordinate, written_units }
 import ../geometry { FineCoordinate, FinePoint }
 import ../times
 import ../tracks { Fix, Sighting }
@@ -28,8 +28,8 @@ pub spec fn is_readable(cells: [Text], columns: Columns, format: Format) -> Bool
     and if has_no_position(cells, columns) {
       format.skips_failed
     } else {
-      fine_syntax.parse_coordinate(unpadded(cells[columns.x])) is not none
-        and fine_syntax.parse_coordinate(unpadded(cells[columns.y])) is not none
+      parse_fix_coordinate(unpadded(cells[columns.x])) is not none
+        and parse_fix_coordinate(unpadded(cells[columns.y])) is not none
     }
 }
 
@@ -99,6 +99,5 @@ fn is_name(text: Str) -> Bool {
 fn is_missing(text: Str) -> Bool { text.is_empty() or text.equals_no_case_ascii("NA") }
 
 inline fn read_coordinate(cell: Str, column: Str, line: Int) -> FineCoordinate {
-  fine_syntax.parse_coordinate(unpadded(cell))
-    else fail bad_cell(line, column, cell, fine_syntax.coordinate_rule)
+  parse_fix_coordinate(unpadded(cell)) else fail bad_cell(line, column, cell, fix_coordinate_rule)
 }

@@ -25,7 +25,7 @@ test "a row that can't be read exactly is refused, with its line" {
   expect mistake(usual_header + "elk,2026-05-01T07:00:00Z,,")
     == "2: this fix has no position; use --skip-failed to skip such rows"
   expect mistake(usual_header + "elk,2026-05-01T07:00:00Z,,2")
-    == "2: x should be {fine_syntax.coordinate_rule}, but is \"\""
+    == "2: x should be {fine_syntax.fix_coordinate_rule}, but is \"\""
   expect mistake(usual_header + "elk,2026-05-01T07:00:00Z,1,0.000000000000000000001")
     .starts_with("2: y should be")
   expect mistake(usual_header + "elk,2026-05-01T07:00:00,1,2").starts_with("2: time should be")
