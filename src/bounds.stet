@@ -1,6 +1,8 @@
 // Upright rectangles, for ruling out many edges or points with one test.
 import ./edges { Edge, crosses_ray, edges_meet, is_on_edge, meeting_edges_overlap }
-import ./geometry { Circle, Coordinate, FinePoint, Point, fine_delta, fine_steps, is_in_circle }
+import ./geometry {
+  Circle, Coordinate, FinePoint, Point, fine_delta, fine_steps, is_in_circle, map_limit,
+}
 
 pub data Bounds { left: Coordinate, right: Coordinate, bottom: Coordinate, top: Coordinate }
 
@@ -47,10 +49,10 @@ pub fn Bounds.around_points(points: [FinePoint]) -> Bounds {
 pub fn Bounds.around_circle(circle: Circle) -> Bounds {
   Circle { center, radius } = circle
   Bounds {
-    left: max(center.x - radius, -1_000_000_000),
-    right: min(center.x + radius, 1_000_000_000),
-    bottom: max(center.y - radius, -1_000_000_000),
-    top: min(center.y + radius, 1_000_000_000),
+    left: max(center.x - radius, -map_limit),
+    right: min(center.x + radius, map_limit),
+    bottom: max(center.y - radius, -map_limit),
+    top: min(center.y + radius, map_limit),
   }
 }
 

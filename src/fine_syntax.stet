@@ -1,12 +1,14 @@
 // Reads a fix's coordinate, which is spelled as a script's is but can have 20 decimal places.
 import decimal
-import ./geometry { Coordinate, FineCoordinate, Number, fine_steps }
+import ./geometry { Coordinate, FineCoordinate, Number, fine_steps, map_limit }
 
 pub const fix_coordinate_rule =
-  "a number from -1000000000 to 1000000000, with at most 20 decimal places"
+  "a number from -{map_limit} to {map_limit}, with at most 20 decimal places"
 
 const places = 20
-const max_units: i128 = 100_000_000_000_000_000_000_000_000_000
+
+// The map's limit, in 10^-20ths.
+const max_units = i128(Number(map_limit).units) * fine_steps
 
 // The number of 10^-20ths that's written, if it's a whole number of them.
 pub spec fn written_units(text: Str) -> Int? {

@@ -18,6 +18,11 @@ test shown {
   "1e-999"                                  => "refused"
 }
 
+test "a message gives the limits of a fix's coordinate" {
+  expect fix_coordinate_rule
+    == "a number from -1000000000 to 1000000000, with at most 20 decimal places"
+}
+
 test "what isn't a number in a script isn't one in a fix" {
   text = each("", "-", ".", "NaN", "inf", "1,5", "12m", "1e", "1e0001", "1E-0010", "0.1234567891 2")
   expect geometry.parse_script_coordinate(text) is none

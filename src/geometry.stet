@@ -1,10 +1,13 @@
 // Points and circles on a flat map. Every test here is done in whole numbers, so none of them
 // rounds.
 
-// These limits let a sum of two products of differences fit in an i128.
+// How far the map reaches from zero, each way. This and the nine places let a sum of two products
+// of deltas fit in an i128.
+pub const map_limit = 1_000_000_000
+
 pub type Number = Decimal(9)
-pub type Coordinate = Number where -1_000_000_000 <= it <= 1_000_000_000
-pub type Radius = Number where 0 <= it <= 1_000_000_000
+pub type Coordinate = Number where -map_limit <= it <= map_limit
+pub type Radius = Number where 0 <= it <= map_limit
 
 pub data Point { x: Coordinate, y: Coordinate }
 
@@ -19,8 +22,7 @@ pub const fine_steps = 100_000_000_000
 pub type Excess = Int where 0 <= it < fine_steps
 
 // This is `excess` steps above `floor`. Nearly every test is settled by `floor` alone.
-pub data FineCoordinate { floor: Coordinate, excess: Excess }
-  where floor < 1_000_000_000 or excess == 0
+pub data FineCoordinate { floor: Coordinate, excess: Excess } where floor < map_limit or excess == 0
 
 pub fn FineCoordinate.at(floor: Coordinate) -> FineCoordinate {
   FineCoordinate { floor, excess: 0 }
@@ -111,19 +113,20 @@ pub fn Circle.contains(self, point: FinePoint) -> Bool {
 }
 
 pub const script_coordinate_rule =
-  "a number from -1000000000 to 1000000000, with at most 9 decimal places"
+  "a number from -{map_limit} to {map_limit}, with at most 9 decimal places"
 
-pub const radius_rule = "a number from 0 to 1000000000, with at most 9 decimal places"
+pub const radius_rule = "a number from 0 to {map_limit}, with at most 9 decimal places"
 
 // `Number.read` gives a text's exact value, and refuses one that it would have to round.
 pub spec fn is_written_number(text: Str, number: Number) -> Bool { Number.read(text) == number }
 
+// This writes out the limit that README.md gives, so that a slip in `map_limit` breaks the claims.
+spec fn is_on_map(number: Number) -> Bool { -1_000_000_000 <= number <= 1_000_000_000 }
+
 // A fix's coordinate can be finer, and fine_syntax.stet reads that.
 pub fn parse_script_coordinate(text: Str) -> Coordinate? {
   claim if result is some(coordinate) { is_written_number(text, coordinate) }
-  claim if Number.read(text) is some(number) and -1_000_000_000 <= number <= 1_000_000_000 {
-    result is not none
-  }
+  claim if Number.read(text) is some(number) and is_on_map(number) { result is not none }
 
   // Every point of the map can be written, down to the last billionth.
   claim every coordinate: Coordinate {
@@ -135,7 +138,9 @@ pub fn parse_script_coordinate(text: Str) -> Coordinate? {
 
 pub fn parse_radius(text: Str) -> Radius? {
   claim if result is some(radius) { is_written_number(text, radius) }
-  claim if Number.read(text) is some(number) and 0 <= number <= 1_000_000_000 { result is not none }
+  claim if Number.read(text) is some(number) and number >= 0 and is_on_map(number) {
+    result is not none
+  }
 
   Radius.of(try Number.read(text))
 }

@@ -43,6 +43,12 @@ test "a circle with no radius is just its center" (center: Point, point: Point) 
 
 expect "{at(100, -0.25)}" == "(100, -0.25)"
 
+test "a message gives the limits of a script's numbers" {
+  expect script_coordinate_rule
+    == "a number from -1000000000 to 1000000000, with at most 9 decimal places"
+  expect radius_rule == "a number from 0 to 1000000000, with at most 9 decimal places"
+}
+
 test "a number is read exactly or refused" {
   expect parse_script_coordinate("-999999999.999999999") == -999_999_999.999999999
   expect parse_script_coordinate(each("500000", "+500000.0", "5e+05", "500000.000000000000"))
