@@ -119,6 +119,16 @@ spec fn shows_row(
     and (not has_estimate or cells[6] == estimate)
 }
 
+// The table and the CSV differ only in how they write a length of time.
+fn Row.cells(self, has_estimate: Bool, write_length: fn(Duration) -> Text) -> List<Text> {
+  claim shows_row(result, self, write_length(@last - @first), write_length(@estimate), has_estimate)
+
+  duration = write_length(@last - @first)
+  var cells: List<Text> = [@animal, @zone, utc(@first), utc(@last), duration, "{@fixes}"]
+  if has_estimate { cells.push(write_length(@estimate)) }
+  cells
+}
+
 spec fn microseconds(row: Row) -> Int { row.last.micros() - row.first.micros() }
 
 spec fn is_table_line(cells: [Text], row: Row, has_estimate: Bool) -> Bool {
@@ -139,17 +149,7 @@ pub fn as_table(report: [Row], has_estimate: Bool = false) -> Text {
     invariant lines.size == done + 1
     invariant every i in 0..done { is_table_line(lines[i + 1], report[i], has_estimate) }
 
-    duration = time.format_duration(row.last - row.first)
-    var cells: List<Text> = [
-      row.animal,
-      row.zone,
-      utc(row.first),
-      utc(row.last),
-      duration,
-      "{row.fixes}",
-    ]
-    if has_estimate { cells.push(time.format_duration(row.estimate)) }
-    lines.push(cells)
+    lines.push(row.cells(has_estimate, time.format_duration))
   }
 
   unicode.format_table(lines, [:left, :left, :left, :left, :right, :right, :right])
@@ -186,19 +186,7 @@ pub fn as_csv(report: [Row], has_estimate: Bool = false) -> Text {
   var headings: List<Text> = ["animal", "zone", "first", "last", "seconds", "fixes"]
   if has_estimate { headings.push("estimated_seconds") }
   writer.write_row(headings)
-  for row in report {
-    seconds = in_seconds(row.last - row.first)
-    var cells: List<Text> = [
-      row.animal,
-      row.zone,
-      utc(row.first),
-      utc(row.last),
-      seconds,
-      "{row.fixes}",
-    ]
-    if has_estimate { cells.push(in_seconds(row.estimate)) }
-    writer.write_row(cells)
-  }
+  for row in report { writer.write_row(row.cells(has_estimate, in_seconds)) }
 
   writer.take_text()
 }
