@@ -99,10 +99,18 @@ pub spec fn is_path(edges: [Edge]) -> Bool {
   every i in 1..edges.size { edges[i - 1].to == edges[i].from }
 }
 
-// Whether a path within these bounds crosses the ray from a point outside them an odd number of
-// times. That depends only on its ends, however it winds between them.
-pub fn Bounds.passes_right_of(self, from: Point, to: Point, point: FinePoint) -> Bool {
-  not point.x.is_at_least(@left) and point.y.is_at_least(from.y) != point.y.is_at_least(to.y)
+// Whether the ray that goes right from a point outside the bounds crosses a path within them an odd
+// number of times. That depends only on the path's ends, however it winds between them: the point
+// has to be left of the bounds, and have one end above it and the other not.
+pub fn has_odd_crossings_from_outside(
+  bounds: Bounds,
+  from: Point,
+  to: Point,
+  point: FinePoint,
+) -> Bool {
+  proved require not bounds.contains(point)
+
+  not point.x.is_at_least(bounds.left) and point.y.is_at_least(from.y) != point.y.is_at_least(to.y)
 }
 
 pub proof fn ends_decide_crossings(bounds: Bounds, path: [Edge], point: FinePoint) {
@@ -110,7 +118,7 @@ pub proof fn ends_decide_crossings(bounds: Bounds, path: [Edge], point: FinePoin
   require every edge in path { encloses(bounds, edge) }
   claim every edge in path { not is_on_edge(point, edge) }
   claim path.count(edge => crosses_ray(edge, point)) % 2
-    == Int(bounds.passes_right_of(path[0].from, path[path.size - 1].to, point))
+    == Int(has_odd_crossings_from_outside(bounds, path[0].from, path[path.size - 1].to, point))
 
   ends_decide_crossing(bounds, path[path.size - 1], point)
   if path.size > 1 { ends_decide_crossings(bounds, path[..path.size - 1], point) }
@@ -118,5 +126,6 @@ pub proof fn ends_decide_crossings(bounds: Bounds, path: [Edge], point: FinePoin
 
 proof fn ends_decide_crossing(bounds: Bounds, edge: Edge, point: FinePoint) {
   require encloses(bounds, edge), not bounds.contains(point)
-  claim crosses_ray(edge, point) == bounds.passes_right_of(edge.from, edge.to, point)
+  claim crosses_ray(edge, point)
+    == has_odd_crossings_from_outside(bounds, edge.from, edge.to, point)
 }

@@ -1,52 +1,56 @@
 // Polygons, whose outlines never cross or touch themselves.
 import ./bounds {
-  Bounds, clear_edge_meets_nothing_inside, encloses, ends_decide_crossings, is_path,
+  Bounds, clear_edge_meets_nothing_inside, encloses, ends_decide_crossings,
+  has_odd_crossings_from_outside, is_path,
 }
 import ./edges { Edge, crosses_ray, edges_meet, is_on_edge }
 import ./geometry { FinePoint, Point }
 
 pub type Corners = List<Point> where it.size >= 3
 
-// A surveyed boundary has many thousands of edges. So they're taken in stretches, and those in
-// longer sections, and the bounds of either often save looking at its edges.
-const stretch_size = 64
-const section_size = 16 * stretch_size
+// A surveyed boundary has many thousands of edges. So they're taken in small blocks, and those in
+// large blocks, and the bounds of a block often save looking at its edges.
+const small_block_size = 64
+const large_block_size = 16 * small_block_size
 
 pub type Polygon {
   pub readonly edges: List<Edge>,
   pub readonly bounds: Bounds,
-  stretches: List<Bounds>,
-  sections: List<Bounds>,
+  small_blocks: List<Bounds>,
+  large_blocks: List<Bounds>,
 }
   claim is_simple(@edges)
   claim is_path(@edges) and @edges.size > 0 and @edges[@edges.size - 1].to == @edges[0].from
   claim every edge in @edges { encloses(@bounds, edge) }
-  claim are_bounds_of(@stretches, @edges, stretch_size)
-  claim are_bounds_of(@sections, @edges, section_size)
+  claim are_bounds_of(@small_blocks, @edges, small_block_size)
+  claim are_bounds_of(@large_blocks, @edges, large_block_size)
 
-// The number of edges in a group, which is a stretch or a section.
-type GroupSize = Int where it == stretch_size or it == section_size
+// The number of edges in a block. The last block of an outline may have fewer.
+type BlockSize = Int where it == small_block_size or it == large_block_size
 
-spec fn are_bounds_of(groups: [Bounds], edges: [Edge], size: GroupSize) -> Bool {
-  groups.size == edges.size.ceil_div(size)
-    and every i, edge in edges { encloses(groups[i / size], edge) }
+spec fn are_bounds_of(blocks: [Bounds], edges: [Edge], size: BlockSize) -> Bool {
+  blocks.size == edges.size.ceil_div(size)
+    and every i, edge in edges { encloses(blocks[i / size], edge) }
 }
 
-// The positions of a group's edges, leaving out any from `limit` on.
-fn span(group: Int, size: GroupSize, limit: Int) -> (Int, Int) {
-  (group * size, min((group + 1) * size, limit))
+// The positions of the edges from `start` up to, but not including, `end`.
+data Span { start: Int, end: Int }
+
+// The edges of a block, leaving out any from `limit` on.
+fn span_of(block: Int, size: BlockSize, limit: Int) -> Span {
+  Span { start: block * size, end: min((block + 1) * size, limit) }
 }
 
-fn bound_groups(edges: [Edge], size: GroupSize) -> List<Bounds> {
+fn bound_blocks(edges: [Edge], size: BlockSize) -> List<Bounds> {
   claim are_bounds_of(result, edges, size)
 
-  var groups = List<Bounds>()
-  for group in 0..edges.size.ceil_div(size) {
-    (start, end) = span(group, size, edges.size)
-    groups.push(Bounds.around(edges[start..end]))
+  var blocks = List<Bounds>()
+  for block in 0..edges.size.ceil_div(size) {
+    Span { start, end } = span_of(block, size, edges.size)
+    blocks.push(Bounds.around(edges[start..end]))
   }
 
-  groups
+  blocks
 }
 
 // Two edges that meet where they shouldn't. Edge n starts at corner n.
@@ -94,8 +98,8 @@ fn clashes(edges: [Edge], first: Int, second: Int) -> Bool {
   edges[first].meets(edges[second])
 }
 
-fn find_clash(edges: [Edge], stretches: [Bounds]) -> Clash? {
-  proved require are_bounds_of(stretches, edges, stretch_size)
+fn find_clash(edges: [Edge], small_blocks: [Bounds]) -> Clash? {
+  proved require are_bounds_of(small_blocks, edges, small_block_size)
   claim (result is none) == is_simple(edges)
   claim if result is some(clash) {
     clash.first < clash.second < edges.size and edges_clash(edges, clash.first, clash.second)
@@ -107,15 +111,15 @@ fn find_clash(edges: [Edge], stretches: [Bounds]) -> Clash? {
       every first in 0..done { not edges_clash(edges, first, done) }
     }
 
-    for stretch in 0..second.ceil_div(stretch_size) {
+    for block in 0..second.ceil_div(small_block_size) {
       invariant every first in 0..second {
-        if first < stretch * stretch_size { not edges_clash(edges, first, second) }
+        if first < block * small_block_size { not edges_clash(edges, first, second) }
       }
 
-      (start, end) = span(stretch, stretch_size, second)
-      if stretches[stretch].is_clear_of(edges[second]) {
+      Span { start, end } = span_of(block, small_block_size, second)
+      if small_blocks[block].is_clear_of(edges[second]) {
         prove every first in start..end { not edges_clash(edges, first, second) } by {
-          clear_edge_meets_nothing_inside(stretches[stretch], edges[first], edges[second])
+          clear_edge_meets_nothing_inside(small_blocks[block], edges[first], edges[second])
         }
 
         continue
@@ -139,13 +143,13 @@ pub fn Polygon.new(corners: Corners) -> Polygon {
   }
 
   edges = outline(corners)
-  stretches = bound_groups(edges, stretch_size)
-  if find_clash(edges, stretches) is some(clash) { fail clash }
+  small_blocks = bound_blocks(edges, small_block_size)
+  if find_clash(edges, small_blocks) is some(clash) { fail clash }
   Polygon {
     edges,
     bounds: Bounds.around(edges),
-    stretches,
-    sections: bound_groups(edges, section_size),
+    small_blocks,
+    large_blocks: bound_blocks(edges, large_block_size),
   }
 }
 
@@ -164,20 +168,24 @@ pub proof fn polygon_is_within_bounds(polygon: Polygon, point: FinePoint) {
   }
 }
 
-// The bounds and the end of the section that has the edge at `at`, or of just its stretch if the
-// point is within the section's bounds.
-inline fn Polygon.group_at(self, at: Size, point: FinePoint) -> (Bounds, Size) {
-  require at < @edges.size
-  claim at < result.1 <= @edges.size
-  claim every edge in @edges[at..result.1] { encloses(result.0, edge) }
+// A block of either size, with the position just past its last edge.
+data Block { bounds: Bounds, end: Size }
 
-  section = at / section_size
-  if not @sections[section].contains(point) {
-    return (@sections[section], span(section, section_size, @edges.size).1)
+// The block to take next, from the edge at `at` on. That's the large one if the point is outside
+// its bounds, since then all of it can be skipped, and otherwise the small one.
+inline fn Polygon.block_at(self, at: Size, point: FinePoint) -> Block {
+  require at < @edges.size
+  claim at < result.end <= @edges.size
+  claim every edge in @edges[at..result.end] { encloses(result.bounds, edge) }
+
+  large = at / large_block_size
+  if not @large_blocks[large].contains(point) {
+    end = span_of(large, large_block_size, @edges.size).end
+    return Block { bounds: @large_blocks[large], end }
   }
 
-  stretch = at / stretch_size
-  (@stretches[stretch], span(stretch, stretch_size, @edges.size).1)
+  small = at / small_block_size
+  Block { bounds: @small_blocks[small], end: span_of(small, small_block_size, @edges.size).end }
 }
 
 pub fn Polygon.contains(self, point: FinePoint) -> Bool {
@@ -191,14 +199,15 @@ pub fn Polygon.contains(self, point: FinePoint) -> Bool {
     invariant every edge in @edges[..done] { not is_on_edge(point, edge) }
     invariant crossings % 2 == @edges[..done].count(edge => crosses_ray(edge, point)) % 2
 
-    (bounds, end) = @group_at(done, point)
+    Block { bounds, end } = @block_at(done, point)
     edges = @edges[done..end]
     if bounds.contains(point) {
       if edges.any(edge => edge.contains(point)) { return true }
       crossings += edges.count(edge => edge.passes_right_of(point))
     } else {
       proof ends_decide_crossings(bounds, edges, point)
-      crossings += Int(bounds.passes_right_of(edges[0].from, edges[edges.size - 1].to, point))
+      (from, to) = (edges[0].from, edges[edges.size - 1].to)
+      crossings += Int(has_odd_crossings_from_outside(bounds, from, to, point))
     }
 
     done = end

@@ -125,7 +125,7 @@ fn saw(teeth: Int) -> List<(Int, Int)> {
   List.filled_by(2 * teeth + 1, y => (if y % 2 == 1 { 3 } else { 1 }, y)) + [(0, 2 * teeth), (0, 0)]
 }
 
-test "a long outline is followed from one stretch to the next" {
+test "a long outline is followed from one small block to the next" {
   teeth = each(30, 31, 100)
   polygon = through(saw(teeth))
   for y in 0..=2 * teeth {
@@ -136,7 +136,7 @@ test "a long outline is followed from one stretch to the next" {
   }
 }
 
-test "a long outline is followed from one section to the next, whichever way it runs" {
+test "a long outline is followed from one large block to the next, whichever way it runs" {
   teeth = each(510, 511, 600)
   (is_swapped, sign) = (each(false, true), each(1, -1))
   polygon = through(saw(teeth).map(corner => moved(corner, is_swapped, sign)))
