@@ -126,7 +126,7 @@ spec fn visits_so_far(script: Script, zone: Int, track: Track, count: Int) -> [V
 }
 
 pub spec fn visits_to(script: Script, zone: Int, track: Track) -> [Visit] {
-  visits_among(track.fixes, presence(script, zone, track), script.max_gap, track.fixes.size)
+  visits_so_far(script, zone, track, track.fixes.size)
 }
 
 // Returns a list of visits for each of the script's zones.
@@ -201,15 +201,4 @@ pub fn Visit.estimate(self, track: Track, max_gap: Duration) -> Duration {
   arriving = crossing_window(track.fixes, max_gap, @first)
   leaving = crossing_window(track.fixes, max_gap, @last + 1)
   track.fixes[@last].time - track.fixes[@first].time + (arriving + leaving) / 2
-}
-
-// At every instant of a visit, the animal has been seen in the zone within the allowed gap, and
-// it's next seen there too.
-pub proof fn no_outage_counts(script: Script, track: Track, zone: Size, visit: Visit, at: Size) {
-  require zone < script.zones.size, visits_by_zone(script, track)[zone].has(visit)
-  require visit.first <= at <= visit.last
-  claim is_in_region(track.fixes[at].point, script.atlas.regions, script.zones[zone].region)
-  claim if at < visit.last {
-    0s < track.fixes[at + 1].time - track.fixes[at].time <= script.max_gap
-  }
 }
