@@ -1,6 +1,6 @@
 // Turns a track into visits.
 import ./batches { Batch, Subset, batch_size }
-import ./regions { is_in_region }
+import ./regions { Atlas, is_in_region }
 import ./script { Script }
 import ./tracks { Fix, Track }
 
@@ -66,33 +66,72 @@ pub spec fn visits_among(fixes: [Fix], inside: [Bool], max_gap: Duration, count:
   }
 }
 
-// Goes on from the first `start` fixes to the first `end`. Of those between, `found` are in the
-// zone.
+// For each fix of a track, whether it's in one of the script's zones.
+pub spec fn presence(script: Script, zone: Int, track: Track) -> [Bool] {
+  track.fixes.map(fix => is_in_region(fix.point, script.atlas.regions, script.zones[zone].region))
+}
+
+spec fn visits_so_far(script: Script, zone: Int, track: Track, count: Int) -> [Visit] {
+  visits_among(track.fixes, presence(script, zone, track), script.max_gap, count)
+}
+
+pub spec fn visits_to(script: Script, zone: Int, track: Track) -> [Visit] {
+  visits_so_far(script, zone, track, track.fixes.size)
+}
+
+// The fixes of a track from `start` up to `end`, and for each region, which of them are in it.
+data PlacedBatch { start: Size, end: Size, in_region: List<Subset> }
+  where start <= end <= start + batch_size
+
+spec fn is_placed_rightly(placed: PlacedBatch, atlas: Atlas, fixes: [Fix]) -> Bool {
+  placed.end <= fixes.size
+    and placed.in_region.size == atlas.regions.size
+    and every id, found in placed.in_region {
+      every at in placed.start..placed.end {
+        found.has(at - placed.start) == is_in_region(fixes[at].point, atlas.regions, id)
+      }
+    }
+}
+
+fn place_batch(atlas: Atlas, fixes: [Fix], start: Size) -> PlacedBatch {
+  require start < fixes.size
+  claim result.start == start and is_placed_rightly(result, atlas, fixes)
+
+  end = min(start + batch_size, fixes.size)
+  in_region = atlas.locate(Batch(fixes[start..end].map(fix => fix.point)))
+  PlacedBatch { start, end, in_region }
+}
+
+// Takes one zone's visits on through the track's next batch.
 fn extend_visits(
   edit visits: List<Visit>,
-  fixes: [Fix],
-  max_gap: Duration,
-  start: Size,
-  end: Size,
-  found: Subset,
-  inside: ProofOnly<List<Bool>>,
+  script: Script,
+  zone: Size,
+  track: Track,
+  placed: PlacedBatch,
 ) {
-  require start <= end <= fixes.size, end - start <= batch_size
-  proved require inside.size == fixes.size
-  proved require every at in start..end { inside[at] == found.has(at - start) }
-  proved require visits == visits_among(fixes, inside, max_gap, start)
-  claim visits == visits_among(fixes, inside, max_gap, end)
+  require zone < script.zones.size, placed.end <= track.fixes.size
+  proved require is_placed_rightly(placed, script.atlas, track.fixes)
+  proved require visits == visits_so_far(script, zone, track, placed.start)
+  claim visits == visits_so_far(script, zone, track, placed.end)
 
+  // The code only knows which of this batch's fixes are in the zone, which is `found`. The claims
+  // are about the whole track, so `inside` says that of every fix, and is never built.
+  found = placed.in_region[script.zones[zone].region]
+  spec inside = presence(script, zone, track)
+  prove every at in placed.start..placed.end { inside[at] == found.has(at - placed.start) }
+
+  fixes = track.fixes
   if found.is_empty() {
-    proof absence_adds_no_visit(fixes, inside, max_gap, start, end)
+    proof absence_adds_no_visit(fixes, inside, script.max_gap, placed.start, placed.end)
     return
   }
 
-  for at in start..end {
-    invariant visits == visits_among(fixes, inside, max_gap, at)
+  for at in placed.start..placed.end {
+    invariant visits == visits_among(fixes, inside, script.max_gap, at)
 
-    if not found.has(at - start) { continue }
-    if visits.last()?.last == at - 1 and fixes[at].time - fixes[at - 1].time <= max_gap {
+    if not found.has(at - placed.start) { continue }
+    if visits.last()?.last == at - 1 and fixes[at].time - fixes[at - 1].time <= script.max_gap {
       visits[visits.size - 1].last = at
     } else {
       visits.push(Visit { first: at, last: at })
@@ -116,19 +155,6 @@ proof fn absence_adds_no_visit(
   }
 }
 
-// For each fix of a track, whether it's in one of the script's zones.
-pub spec fn presence(script: Script, zone: Int, track: Track) -> [Bool] {
-  track.fixes.map(fix => is_in_region(fix.point, script.atlas.regions, script.zones[zone].region))
-}
-
-spec fn visits_so_far(script: Script, zone: Int, track: Track, count: Int) -> [Visit] {
-  visits_among(track.fixes, presence(script, zone, track), script.max_gap, count)
-}
-
-pub spec fn visits_to(script: Script, zone: Int, track: Track) -> [Visit] {
-  visits_so_far(script, zone, track, track.fixes.size)
-}
-
 // Returns a list of visits for each of the script's zones.
 pub fn visits_by_zone(script: Script, track: Track) -> List<List<Visit>> {
   claim result.size == script.zones.size
@@ -148,23 +174,12 @@ pub fn visits_by_zone(script: Script, track: Track) -> List<List<Visit>> {
   while start < track.fixes.size {
     invariant every zone, visits in by_zone { visits == visits_so_far(script, zone, track, start) }
 
-    end = min(start + batch_size, track.fixes.size)
-    in_region = script.atlas.locate(Batch(track.fixes[start..end].map(fix => fix.point)))
+    placed = place_batch(script.atlas, track.fixes, start)
     for zone in 0..script.zones.size {
-      found = in_region[script.zones[zone].region]
-      spec inside = presence(script, zone, track)
-      extend_visits(
-        edit by_zone[zone],
-        track.fixes,
-        script.max_gap,
-        start,
-        end,
-        found,
-        proof_only(inside),
-      )
+      extend_visits(edit by_zone[zone], script, zone, track, placed)
     }
 
-    start = end
+    start = placed.end
   }
 
   by_zone
