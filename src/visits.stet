@@ -115,10 +115,11 @@ fn extend_visits(
   proved require visits == visits_so_far(script, zone, track, placed.start)
   claim visits == visits_so_far(script, zone, track, placed.end)
 
-  // The code only knows which of this batch's fixes are in the zone, which is `found`. The claims
-  // are about the whole track, so `inside` says that of every fix, and is never built.
   found = placed.in_region[script.zones[zone].region]
   spec inside = presence(script, zone, track)
+
+  // `found` says which of this batch's fixes are in the zone, and is all that the code has. The
+  // claims are about the whole track, so they use `inside`, which is never built. The two agree.
   prove every at in placed.start..placed.end { inside[at] == found.has(at - placed.start) }
 
   fixes = track.fixes
