@@ -102,8 +102,9 @@ fn place_batch(atlas: Atlas, fixes: [Fix], start: Size) -> PlacedBatch {
   PlacedBatch { start, end, in_region }
 }
 
-// Takes one zone's visits on through the track's next batch.
-fn extend_visits(
+// Takes one zone's visits on through the track's next batch. This is inline because it runs for
+// every zone and every batch, and usually has nothing to do.
+inline fn extend_visits(
   edit visits: List<Visit>,
   script: Script,
   zone: Size,
