@@ -23,7 +23,7 @@
 These are the ones that neither SPEC.md nor README.md gives.
 
 ### The script
-- A script needs at least one zone. Every polygon is checked, even one that no zone uses.
+- Every polygon is checked, even one that no zone uses.
 - A corner that's repeated straight away, or the first corner repeated at the end, counts once. An
   outline that comes back to a corner in any other way, or doubles back, touches itself.
 - A circle with a radius of 0 is its center.
@@ -44,14 +44,12 @@ These are the ones that neither SPEC.md nor README.md gives.
 - Spaces around a cell's text are ignored, even no-break and zero-width ones and byte-order marks.
 - A byte that isn't UTF-8 is never a space. So a row with one isn't blank, even if it's in an ignored
   column, and a heading with one isn't `animal`, `time`, `x` or `y`.
-- A row stops the run if it has spaces outside a cell's quotes, if it ends in a lone CR, or if it isn't
-  blank and has more or fewer cells than the header.
+- A row stops the run if it has spaces outside a cell's quotes, or if it ends in a lone CR.
 - An animal's name can't be empty or hold control characters.
 - A time with no seconds can't have a fraction. An offset, in a time or in `--offset`, is `Z`, `z`, or
   a sign and then `hh:mm`, `hhmm` or `hh`.
 - When an animal is in two places at one instant, the message names both lines and shows both
   positions in full.
-- A failed fix never conflicts with a real one, but its animal and time have to be readable.
 
 ### The report
 - Animals are sorted by the bytes of their names, so `Elk` comes before `bear`.
@@ -59,4 +57,3 @@ These are the ones that neither SPEC.md nor README.md gives.
   printed, and the exit code is 0.
 - Only the first mistake is reported, such as the first pair of edges that meet.
 - The lines that count failed fixes aren't printed if the report couldn't be written.
-- In `--csv`, a name that a spreadsheet would run as a formula gets a `'` in front.
